@@ -1,0 +1,47 @@
+// What the shop knows beforehand: its models, their faults, and how each fault shows itself.
+import json { Json }
+
+// A name is one word of the protocol.
+pub type Name = Text
+  where is_name(it), "must be 1 to 64 letters, digits, dots, dashes or underscores"
+
+fn is_name(text: Str) -> Bool {
+  1 <= text.size <= 64
+    and text.bytes.all(b => b.is_letter() or b.is_digit() or b is '.' | '-' | '_')
+}
+
+// It's never 0 or 100, so that no one mistaken result can rule out the real fault.
+pub type Percent = Int where 1 <= it <= 99
+
+// How common a fault is thought to be, as if that many repairs had already been confirmed.
+pub type StartingCount = Int where 1 <= it <= 1_000_000
+
+pub type Cost = Int where 1 <= it <= 1_000_000  // in minutes
+
+pub data Model { faults: Map<Name, StartingCount> } where faults.size > 0, "can't be empty"
+
+// How often a symptom appears or a test fails, with each of the faults that are listed and with any
+// other.
+pub data Odds { given: Map<Name, Percent>, otherwise: Percent }
+
+pub fn Odds.percent(self, fault: Str) -> Percent { @given.get(fault) else @otherwise }
+
+pub data Test { minutes: Cost, failure: Odds }
+
+pub data Catalog { models: Map<Name, Model>, symptoms: Map<Name, Odds>, tests: Map<Name, Test> }
+pub Catalog is Json
+
+// Finds a fault that has odds but belongs to no model. That's likely to be a misspelling, which
+// would silently give the real fault the wrong odds.
+pub fn Catalog.stray_fault(self) -> Text? {
+  var faults = Set<Name>()
+  for _, model in @models { faults.extend(model.faults.keys()) }
+
+  for odds in @symptoms.values() + @tests.map((_, entry) => entry.failure) {
+    for fault, _ in odds.given {
+      if not faults.has(fault) { return fault }
+    }
+  }
+
+  none
+}

@@ -1,0 +1,43 @@
+// Tells technicians which test to run next on a vehicle. README.md has the protocol.
+import cli
+import net
+import settings
+import system
+import tasks
+import server/config
+import server/listener
+import ./catalog { Catalog }
+import ./talk
+
+data Options is cli.Cli {
+  listen: net.Address,  // where technicians connect
+  catalog: cli.File,    // the JSON file of models, symptoms and tests
+}
+
+fn read_catalog(file: Path) -> Catalog {
+  catalog = settings.json_file<Catalog>(file)
+  if catalog.stray_fault() is some(fault) {
+    fail config.invalid("--catalog", "no model has the fault {fault}")
+  }
+
+  catalog
+}
+
+fn serve(address: net.Address, catalog: Catalog) {
+  has_listened = listener.serve(
+    address.host,
+    address.port,
+    talk.options,
+    port => Console.line("listening on {address.line_with_port(port)}"),
+    connection => talk.handle_connection(edit connection, catalog),
+    talk.send_goodbye,
+  )
+  if not has_listened { tasks.quit(1) }
+}
+
+// The exit code is 2 for a bad option or catalog, and 1 for any other failure.
+fn main() {
+  system.private_file_modes()  // so that this machine's other users can't read what it saves
+  options = cli.read<Options>("chooser")
+  serve(options.listen, read_catalog(options.catalog.path()))
+}

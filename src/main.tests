@@ -1,0 +1,77 @@
+// These tests run the real main on a simulated network, disk and clock.
+import server/scenarios { checkpoint, run_command, send_sigterm, write_bytes }
+
+const small_catalog: [u8] = embed "small_catalog.json"
+
+fn with_server(scenario: fn()) {
+  scenarios.run(
+    main,
+    settings: ["--listen", "127.0.0.1:8090", "--catalog", "catalog.json"],
+    files: [("catalog.json", small_catalog)],
+    scenario,
+  )
+}
+
+// Sends a line on the named connection, which stays open, and returns the lines of the reply.
+fn send(connection: Str, line: Str) -> List<Text> {
+  write_bytes(connection, "{line}\n", 1s).bytes().utf8_lossy().lines().map(part => copy part)
+}
+
+// ## Starting, stopping and connections
+
+test "the catalog lists the models, the symptoms and the tests" with scenarios {
+  with_server(() => {
+    expect send("ann", "\r\ncatalog\r") == [
+      "model van",
+      "model cart",
+      "symptom clicks",
+      "symptom dim",
+      "test volts 5",
+      "test draw 10",
+      "test pressure 30",
+      "ok",
+    ]
+  })
+}
+
+test "a catalog with a mistake stops the server from starting" with scenarios {
+  (right, wrong, complaint) = each(
+    (`"pump": 99`, `"pmup": 99`, "no model has the fault"),
+    (`"starter": 80`, `"startr": 80`, "no model has the fault"),
+    (`"pump": 99`, `"pump": 100`, "1 to 99"),
+    (`"minutes": 5`, `"minutes": 0`, "minutes"),
+    (`"battery": 1, "motor": 1`, "", "can't be empty"),
+    (`"van"`, `"big van"`, "letters"),
+    (`"draw"`, `"volts"`, "appears twice"),
+  )
+  text = small_catalog.utf8_lossy().replace(right, wrong)
+  scenarios.run(main, autostart: false, files: [("catalog.json", text.bytes)], () => {
+    result = run_command("--listen 127.0.0.1:8090 --catalog catalog.json")
+    expect result.exit_code == 2
+    expect result.stderr.contains(complaint)
+  })
+}
+
+test "quit, a line that isn't a command and an endless line each close the connection"
+    with scenarios {
+  (line, answer) = each(
+    ("quit", "ok"),
+    ("hello", "error unknown_command"),
+    ("x".repeat(20_000), "error line_too_long"),
+  )
+  with_server(() => {
+    reply = write_bytes("ann", "{line}\ncatalog\n", 1s)
+    expect reply.bytes().starts_with(answer) and not reply.bytes().contains("model")
+    expect reply.is_closed()
+  })
+}
+
+test "a shutdown doesn't wait for an idle client" with scenarios {
+  with_server(() => {
+    expect send("ann", "catalog").last() == "ok"
+    since = checkpoint()
+    send_sigterm()
+    expect since.exit_codes() == [0]
+    expect checkpoint().at - since.at < 1000
+  })
+}
