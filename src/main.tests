@@ -75,3 +75,13 @@ test "a shutdown doesn't wait for an idle client" with scenarios {
     expect checkpoint().at - since.at < 1000
   })
 }
+
+// ## Priors
+
+test "a model's priors begin as the catalog has them" with scenarios {
+  with_server(() => {
+    expect send("ann", "priors boat") == ["error unknown_model the catalog lists the models"]
+    expect send("ann", "priors van")
+      == ["fault battery 0.5000", "fault starter 0.2500", "fault pump 0.2500", "ok"]
+  })
+}

@@ -1,11 +1,13 @@
 // The words on the wire. A request is one line, and a reply is some lines and then `ok`, or else
 // one line that begins with `error`.
+import ./belief { Ranked }
 import ./catalog { Catalog }
 
-pub type Request = catalog | quit
+pub type Request = catalog | priors(model: Text) | quit
 
 pub table Refusal | advice: Str {
-  unknown_command | "the commands are catalog and quit"
+  unknown_command | "the commands are catalog, priors and quit"
+  unknown_model   | "the catalog lists the models"
   line_too_long   | "that line was ignored"
   full            | "the server has too many connections"
 }
@@ -13,6 +15,7 @@ pub table Refusal | advice: Str {
 pub fn parse(line: [u8]) -> Request fails Refusal {
   match line.utf8_lossy().words().list() {
     ["catalog"] => :catalog
+    ["priors", model] => :priors(model)
     ["quit"] => :quit
     else => fail Refusal.unknown_command
   }
@@ -27,4 +30,8 @@ pub fn catalog_lines(catalog: Catalog) -> Text {
   for name, entry in catalog.tests { lines.add("test {name} {entry.minutes}\n") }
 
   lines
+}
+
+pub fn ranking_lines(ranking: [Ranked]) -> Text {
+  ranking.map(ranked => "fault {ranked.fault} {ranked.probability}\n").join("")
 }

@@ -1,6 +1,7 @@
 // Handles one connection: it reads each line, carries it out, and sends the reply.
 import net
 import server/listener
+import ./belief { Belief, Prior }
 import ./catalog { Catalog }
 import ./protocol { Refusal, Request }
 
@@ -23,7 +24,8 @@ pub fn handle_connection(edit connection: listener.Connection, catalog: Catalog)
       return connection.send(protocol.error_line(refusal))
     }
 
-    connection.send("{answer(request, catalog)}ok\n")
+    reply = (answer(request, catalog) + "ok\n") catch refusal { protocol.error_line(refusal) }
+    connection.send(reply)
     if request is :quit { return }
   }
 }
@@ -32,6 +34,11 @@ pub fn handle_connection(edit connection: listener.Connection, catalog: Catalog)
 fn answer(request: Request, catalog: Catalog) -> Text {
   match request {
     :catalog => protocol.catalog_lines(catalog)
+    :priors(name) => {
+      model = catalog.models.get(name) else fail Refusal.unknown_model
+      priors = model.faults.map((fault, count) => Prior { fault, count })
+      protocol.ranking_lines(Belief(priors, []).ranking())
+    }
     :quit => ""
   }
 }

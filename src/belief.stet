@@ -1,0 +1,62 @@
+// How likely each of a vehicle's faults is. It assumes that the vehicle has one fault, and that
+// findings are independent once that fault is known.
+import ./catalog { Name, Odds }
+
+pub type Probability = Decimal(4)
+
+// The likeliest fault has this weight, and the others are in proportion to it.
+const top_weight = 1 << 40
+
+type Weight = Int where 0 <= it <= top_weight
+
+// A fault's prior probability is in proportion to its count.
+pub data Prior { fault: Name, count: Int } where count > 0
+
+// A symptom or a test's failure, and whether the vehicle showed it.
+pub data Finding { odds: Odds, is_present: Bool }
+
+data Suspect { fault: Name, weight: Weight }
+
+pub type Belief { suspects: List<Suspect> } where suspects.any(suspect => suspect.weight > 0)
+
+pub data Ranked { fault: Name, probability: Probability }
+
+// Applies Bayes' rule. It adds logarithms, since a product of many chances would underflow.
+pub fn Belief.new(priors: [Prior], findings: [Finding]) -> Belief {
+  require not priors.is_empty()
+
+  scores = priors.map(prior => {
+    F64(prior.count).ln() + findings.sum(finding => finding.chance(prior.fault).ln())
+  })
+
+  top_score = scores.max() else panic("there's at least one fault")
+  suspects = List.filled_by(priors.size, i => {
+    Suspect { fault: priors[i].fault, weight: weight_of((scores[i] - top_score).exp()) }
+  })
+
+  Belief { suspects }
+}
+
+fn Finding.chance(self, fault: Str) -> F64 {
+  percent = @odds.percent(fault)
+  F64(if @is_present { percent } else { 100 - percent }) / 100.0
+}
+
+fn weight_of(ratio: F64) -> Weight {
+  (ratio * F64(top_weight)).round().to_int(0, top_weight) else panic("no fault beats the top one")
+}
+
+// Lists the faults with the likeliest first, and equals in the catalog's order.
+pub fn Belief.ranking(self) -> List<Ranked> {
+  // **Probabilities add up to one,** even as they're rounded for display.
+  claim result.sum(ranked => ranked.probability.units) == 10_000
+  claim every ranked in result { ranked.probability >= 0 }
+  claim result.size == @suspects.size
+
+  suspects = @suspects.sorted_by(suspect => -suspect.weight)
+  certainty: Probability = 1
+  shares = certainty.split_by_weights(suspects.map(suspect => suspect.weight))
+    else panic("some fault has weight")
+
+  List.filled_by(suspects.size, i => Ranked { fault: suspects[i].fault, probability: shares[i] })
+}

@@ -1,0 +1,67 @@
+import ./catalog { Percent, StartingCount }
+
+fn odds(given: [(Name, Percent)], otherwise: Percent) -> Odds {
+  Odds { given: Map.of_pairs(given), otherwise }
+}
+
+fn priors(counts: [Int]) -> List<Prior> {
+  List.filled_by(counts.size, i => Prior { fault: "f{i}", count: counts[i] })
+}
+
+fn shown(belief: Belief) -> Text {
+  belief.ranking().map(ranked => "{ranked.fault} {ranked.probability}").join(", ")
+}
+
+test "with no findings, the probabilities follow the counts" {
+  expect shown(Belief(priors([1, 2, 1]), [])) == "f1 0.5000, f0 0.2500, f2 0.2500"
+  expect shown(Belief(priors([1, 1, 1]), [])) == "f0 0.3334, f1 0.3333, f2 0.3333"
+  expect shown(Belief(priors([7]), [])) == "f0 1.0000"
+}
+
+test "a finding points to its fault if it's present, and away from it if not" {
+  sign = odds([("f0", 90)], 20)
+  expect shown(Belief(priors([1, 3]), [Finding { odds: sign, is_present: true }]))
+    == "f0 0.6000, f1 0.4000"
+  expect shown(Belief(priors([1, 3]), [Finding { odds: sign, is_present: false }]))
+    == "f1 0.9600, f0 0.0400"
+}
+
+test "a fault comes back after findings that all but ruled it out" {
+  against = List.filled(500, Finding { odds: odds([("f0", 1)], 99), is_present: true })
+  favoring = List.filled(501, Finding { odds: odds([("f0", 99)], 1), is_present: true })
+  expect shown(Belief(priors([1, 1]), against)) == "f1 1.0000, f0 0.0000"
+  expect shown(Belief(priors([1, 1]), against + favoring)) == "f0 0.9900, f1 0.0100"
+}
+
+data SampleFault { count: StartingCount, percents: [Percent; 3] }
+type SampleFaults = List<SampleFault> where it.size > 0
+
+// The odds of one of the three findings.
+fn sample_odds(faults: SampleFaults, which: Int) -> Odds {
+  odds(List.filled_by(faults.size, i => ("f{i}", faults[i].percents[which])), 50)
+}
+
+test "the ranking agrees with Bayes' rule in exact integers" (
+  faults: SampleFaults,
+  seen: [Bool; 3],
+) {
+  products = faults.map(fault => {
+    var product: Int = fault.count
+    for i, percent in fault.percents {
+      product *= if seen[i] { percent } else { 100 - percent }
+    }
+
+    product
+  })
+
+  findings = List.filled_by(3, i => Finding { odds: sample_odds(faults, i), is_present: seen[i] })
+  ranking = Belief(priors(faults.map(fault => fault.count)), findings).ranking()
+  expect ranking.map(ranked => ranked.probability).reversed().is_sorted()
+  expect ranking.sum(ranked => ranked.probability) == 1
+
+  for i, product in products {
+    ranked = ranking.first_where(entry => entry.fault == "f{i}") else panic("a fault is missing")
+    exact = 10_000.0 * F64(product) / F64(products.sum())
+    expect (F64(ranked.probability.units) - exact).abs() < 1.0001
+  }
+}
