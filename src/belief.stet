@@ -1,8 +1,11 @@
-// How likely each of a vehicle's faults is. It assumes that the vehicle has one fault, and that
-// findings are independent once that fault is known.
+// How likely each of a vehicle's faults is, and how much a test would reveal. It assumes that the
+// vehicle has one fault, and that findings are independent once that fault is known.
 import ./catalog { Name, Odds }
 
 pub type Probability = Decimal(4)
+
+// Information, in millionths of a bit. A test passes or fails, so it can't give more than one bit.
+pub type Gain = Int where 0 <= it <= 1_000_000
 
 // The likeliest fault has this weight, and the others are in proportion to it.
 const top_weight = 1 << 40
@@ -59,4 +62,26 @@ pub fn Belief.ranking(self) -> List<Ranked> {
     else panic("some fault has weight")
 
   List.filled_by(suspects.size, i => Ranked { fault: suspects[i].fault, probability: shares[i] })
+}
+
+// How much a test with these odds is expected to reduce the uncertainty about the fault. That
+// equals the uncertainty of its result, less what would be left of that if the fault were known.
+pub fn Belief.expected_gain(self, failure: Odds) -> Gain {
+  total = @suspects.sum(suspect => F64(suspect.weight))
+  var chance_of_failure = 0.0, noise = 0.0
+  for suspect in @suspects {
+    probability = F64(suspect.weight) / total
+    chance = F64(failure.percent(suspect.fault)) / 100.0
+    chance_of_failure += probability * chance
+    noise += probability * entropy(chance)
+  }
+
+  // Rounding takes away the floats' error, so that a useless test gets exactly 0.
+  bits = entropy(chance_of_failure) - noise
+  (bits * 1e6).round().to_int(0, 1_000_000) else panic("a test gives from 0 to 1 bit")
+}
+
+// The uncertainty, in bits, of something that has this chance, which is never 0 or 1.
+fn entropy(chance: F64) -> F64 {
+  -chance * chance.log2() - (1.0 - chance) * (1.0 - chance).log2()
 }

@@ -65,3 +65,26 @@ test "the ranking agrees with Bayes' rule in exact integers" (
     expect (F64(ranked.probability.units) - exact).abs() < 1.0001
   }
 }
+
+test "a test's gain is what the textbook gives" {
+  even = Belief(priors([1, 1]), [])
+  expect even.expected_gain(odds([("f0", 90)], 10)) == 531_004  // 1 - H(0.1)
+  expect even.expected_gain(odds([("f0", 10)], 90)) == 531_004
+  expect even.expected_gain(odds([("elsewhere", 90)], 10)) == 0
+  expect Belief(priors([5]), []).expected_gain(odds([("f0", 90)], 10)) == 0
+}
+
+fn uncertainty(weights: [F64]) -> F64 {
+  weights.sum(weight => weight / weights.sum() * (weights.sum() / weight).log2())
+}
+
+test "the gain is the fall in uncertainty, averaged over both results" (faults: SampleFaults) {
+  before = faults.map(fault => F64(fault.count))
+  if_failed = faults.map(fault => F64(fault.count * fault.percents[0]) / 100.0)
+  if_passed = faults.map(fault => F64(fault.count * (100 - fault.percents[0])) / 100.0)
+  afterward = (if_failed.sum() * uncertainty(if_failed) + if_passed.sum() * uncertainty(if_passed))
+    / before.sum()
+
+  gain = Belief(priors(faults.map(fault => fault.count)), []).expected_gain(sample_odds(faults, 0))
+  expect (F64(gain) - 1e6 * (uncertainty(before) - afterward)).abs() < 0.51
+}
