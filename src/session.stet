@@ -1,0 +1,94 @@
+// One technician's work on one vehicle: what's been found so far, and which test to run next.
+import ./belief { Belief, Finding, Gain, Prior, Ranked }
+import ./catalog { Cost, Name, Odds, Test }
+
+pub type Budget = Int where 0 <= it <= 1_000_000  // in minutes
+
+pub type Outcome = passed | failed
+
+pub type Session {
+  priors: List<Prior>,
+  findings: List<Finding>,
+  pub readonly budget: Budget,
+  pub readonly tests_run: Map<Name, Cost> = Map(),
+} where not priors.is_empty()
+
+pub data Suggestion { name: Name, minutes: Cost, gain: Gain }
+
+pub data AlreadyRun {}
+
+// A symptom that wasn't mentioned tells nothing, since nobody may have looked for it.
+pub fn Session.new(take priors: List<Prior>, symptoms: [Odds], budget: Budget) -> Session {
+  require not priors.is_empty()
+  claim result.budget == budget and result.tests_run.is_empty()
+
+  Session { priors, findings: symptoms.map(odds => Finding { odds, is_present: true }), budget }
+}
+
+// This is negative if the technician chose to run a test that didn't fit.
+pub fn Session.minutes_left(self) -> Int { @budget - @tests_run.values().sum(cost => Int(cost)) }
+
+// Takes the result of any test, whether or not it was the one suggested.
+pub fn Session.record(edit self, name: Name, run: Test, outcome: Outcome) fails AlreadyRun {
+  // A test is taken once, and is then remembered and charged for.
+  claim succeeds == not (old @tests_run).has(name)
+  claim @tests_run.has(name)
+  claim every earlier, _ in old @tests_run { @tests_run.has(earlier) }
+  claim if succeeds { @minutes_left() == old @minutes_left() - run.minutes }
+  claim if fails { identical(self, old self) }
+
+  if @tests_run.has(name) { fail AlreadyRun {} }
+  @tests_run[name] = run.minutes
+  @findings.push(Finding { odds: run.failure, is_present: outcome is :failed })
+}
+
+pub fn Session.ranking(self) -> List<Ranked> { @belief().ranking() }
+
+fn Session.belief(self) -> Belief { Belief(@priors, @findings) }
+
+// Picks the test to run next, and the earliest in the catalog if several are equally good.
+pub fn Session.suggest(self, tests: Map<Name, Test>) -> Suggestion? {
+  // **No test is suggested twice.**
+  claim if result is some(next) { not @tests_run.has(next.name) }
+
+  // **Running the suggested test never takes the session past its budget.**
+  claim if result is some(next) {
+    tests.get(next.name) is some(chosen)
+      and next.minutes == chosen.minutes
+      and @tests_run.values().sum() + chosen.minutes <= @budget
+  }
+
+  // The suggested test is worth something, and has the gain that's shown.
+  claim if result is some(next) {
+    next.gain > 0 and next.gain == @belief().expected_gain(tests[next.name].failure)
+  }
+
+  // **No test that could be run has more gain per minute.** So there's no suggestion only if none
+  // of them has any gain.
+  claim every name, other in tests {
+    if not @tests_run.has(name) and other.minutes <= @minutes_left() {
+      is_as_good(result, @belief().expected_gain(other.failure), other.minutes)
+    }
+  }
+
+  belief = @belief()
+  minutes_left = @minutes_left()
+  var best: Suggestion? = none
+  for name, Test { minutes, failure } in tests {
+    if @tests_run.has(name) or minutes > minutes_left { continue }
+    candidate = Suggestion { name, minutes, gain: belief.expected_gain(failure) }
+    if candidate.beats(best) { best = candidate }
+  }
+
+  best
+}
+
+// Compares gains per minute exactly, by multiplying across.
+fn Suggestion.beats(self, best: Suggestion?) -> Bool {
+  other = best else return @gain > 0
+  @gain * other.minutes > other.gain * @minutes
+}
+
+spec fn is_as_good(suggestion: Suggestion?, gain: Int, minutes: Int) -> Bool {
+  if suggestion is some(next) { next.gain * minutes >= gain * next.minutes } else { gain == 0 }
+}
