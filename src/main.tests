@@ -1,5 +1,5 @@
 // These tests run the real main on a simulated network, disk and clock.
-import server/scenarios { checkpoint, run_command, send_sigterm, write_bytes }
+import server/scenarios { checkpoint, run_command, send_sigterm, wait, write_bytes }
 
 const small_catalog: [u8] = embed "small_catalog.json"
 
@@ -52,7 +52,7 @@ test "a catalog with a mistake stops the server from starting" with scenarios {
   })
 }
 
-test "quit, a line that isn't a command and an endless line each close the connection"
+test "quit, a line that isn't a command and an overlong line each close the connection"
     with scenarios {
   (line, answer) = each(
     ("quit", "ok"),
@@ -83,5 +83,79 @@ test "a model's priors begin as the catalog has them" with scenarios {
     expect send("ann", "priors boat") == ["error unknown_model the catalog lists the models"]
     expect send("ann", "priors van")
       == ["fault battery 0.5000", "fault starter 0.2500", "fault pump 0.2500", "ok"]
+  })
+}
+
+// ## Sessions
+
+// Sends a line that should be refused, and returns the refusal's code.
+fn refusal(connection: Str, line: Str) -> Text {
+  [reply] = send(connection, line) else return "not one line"
+  ["error", code, ..] = reply.words().list() else return "not refused"
+  code
+}
+
+test "each result brings a new suggestion and ranking" with scenarios {
+  with_server(() => {
+    expect send("ann", "open van 20 clicks") == [
+      "left 20",
+      "next volts 5 0.529406",
+      "fault battery 0.4706",
+      "fault starter 0.4706",
+      "fault pump 0.0588",
+      "ok",
+    ]
+    expect send("ann", "result volts pass") == [
+      "left 15",
+      "next draw 10 0.346704",
+      "fault starter 0.8090",
+      "fault pump 0.1011",
+      "fault battery 0.0899",
+      "ok",
+    ]
+    expect send("ann", "result draw fail") == [
+      "left 5",
+      "done",
+      "fault starter 0.9745",
+      "fault pump 0.0135",
+      "fault battery 0.0120",
+      "ok",
+    ]
+  })
+}
+
+test "a symptom that's named twice is weighed once" with scenarios {
+  with_server(() => {
+    expect send("ann", "open van 20 dim clicks dim") == send("bo", "open van 20 clicks dim")
+  })
+}
+
+test "a refused request leaves the session as it was" with scenarios {
+  with_server(() => {
+    expect refusal("ann", "result volts pass") == "no_session"
+    expect refusal("ann", "abandon") == "no_session"
+    expect refusal("ann", "open van") == "bad_arguments"
+    expect refusal("ann", "open boat 60") == "unknown_model"
+    expect refusal("ann", "open van 60 smoke") == "unknown_symptom"
+    for name in ["ann", "bo"] { _ = send(name, "open van 60\nresult volts pass") }
+
+    expect refusal("ann", "open cart 60") == "session_open"
+    expect refusal("ann", "result volts fail") == "already_run"
+    expect refusal("ann", "result sniff fail") == "unknown_test"
+    expect refusal("ann", "reslut draw fail") == "unknown_command"
+    expect refusal("ann", "x".repeat(20_000)) == "line_too_long"
+
+    reply = send("ann", "result draw pass")
+    expect reply[0] == "left 45" and reply == send("bo", "result draw pass")
+  })
+}
+
+test "a session outlasts a night, but a connection without one is closed" with scenarios {
+  with_server(() => {
+    _ = send("ann", "open van 60")
+    _ = send("bo", "open van 60\nabandon")
+    wait(16h, jumps: 10)
+    expect send("ann", "result volts pass").last() == "ok"
+    expect write_bytes("bo", "", 1s).is_closed()
   })
 }

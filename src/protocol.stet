@@ -2,24 +2,52 @@
 // one line that begins with `error`.
 import ./belief { Ranked }
 import ./catalog { Catalog }
+import ./session { Budget, Outcome, Session }
 
-pub type Request = catalog | priors(model: Text) | quit
+pub type Request =
+  | open(model: Text, budget: Budget, symptoms: Set<Text>)
+  | report(name: Text, outcome: Outcome)
+  | abandon
+  | priors(model: Text)
+  | catalog
+  | quit
 
 pub table Refusal | advice: Str {
-  unknown_command | "the commands are catalog, priors and quit"
-  unknown_model   | "the catalog lists the models"
+  unknown_command | "the commands are open, result, abandon, priors, catalog and quit"
+  bad_arguments   | "use open MODEL MINUTES [SYMPTOM ...], result TEST pass|fail or priors MODEL"
   line_too_long   | "that line was ignored"
+  unknown_model   | "the catalog lists the models"
+  unknown_symptom | "the catalog lists the symptoms"
+  unknown_test    | "the catalog lists the tests"
+  already_run     | "this session has a result for that test"
+  no_session      | "open a session first"
+  session_open    | "end this session first"
   full            | "the server has too many connections"
 }
 
 pub fn parse(line: [u8]) -> Request fails Refusal {
-  match line.utf8_lossy().words().list() {
-    ["catalog"] => :catalog
+  text = line.utf8_lossy()
+  words = text.words().list()
+  match words {
+    ["open", model, minutes, ..] => {
+      budget = parse_budget(minutes) else fail Refusal.bad_arguments
+
+      // It's a Set so that a symptom that's named twice isn't weighed twice.
+      :open(model, budget, Set.of(words[3..].map(word => copy word)))
+    }
+    ["result", name, "pass"] => :report(name, :passed)
+    ["result", name, "fail"] => :report(name, :failed)
+    ["abandon"] => :abandon
     ["priors", model] => :priors(model)
+    ["catalog"] => :catalog
     ["quit"] => :quit
+    ["open" | "result" | "abandon" | "priors" | "catalog" | "quit", ..] =>
+      fail Refusal.bad_arguments
     else => fail Refusal.unknown_command
   }
 }
+
+fn parse_budget(word: Str) -> Budget? { Budget.of(try word.parse_digits(10)) }
 
 pub fn error_line(refusal: Refusal) -> Text { "error {refusal.name} {refusal.advice}\n" }
 
@@ -34,4 +62,13 @@ pub fn catalog_lines(catalog: Catalog) -> Text {
 
 pub fn ranking_lines(ranking: [Ranked]) -> Text {
   ranking.map(ranked => "fault {ranked.fault} {ranked.probability}\n").join("")
+}
+
+pub fn advice_lines(session: Session, catalog: Catalog) -> Text {
+  next = match session.suggest(catalog.tests) {
+    some(best) => "next {best.name} {best.minutes} {(F64(best.gain) / 1e6).to_fixed(6)}"
+    none => "done"
+  }
+
+  "left {session.minutes_left()}\n{next}\n{ranking_lines(session.ranking())}"
 }

@@ -1,52 +1,66 @@
-// Handles one connection: it reads each line, carries it out, and sends the reply.
+// Handles one connection: it reads each line, has it carried out, and sends the reply.
 import net
 import server/listener
-import ./belief { Belief, Prior }
 import ./catalog { Catalog }
+import ./commands { Technician }
 import ./protocol { Refusal, Request }
 
 const max_line_size = 16 << 10
+
+// A technician is silent for as long as a test or a repair takes, which may be overnight.
+const idle_timeout_in_session = 72h
 
 pub const options: listener.Options = listener.Options {
   idle_timeout: 10m,
   shutdown_timeout: 4s,
   files_per_connection: 0,
+  memory_per_connection: 64 << 10,
 }
 
 pub fn handle_connection(edit connection: listener.Connection, catalog: Catalog) {
+  var technician = Technician()
   loop {
-    connection.mark_idle()  // A shutdown doesn't wait for a connection that is between requests.
-    line = connection.read_line(max_line_size)
-    if line.trim().is_empty() { continue }
-
-    // A bad line closes the connection, since the client may be speaking some other protocol.
-    request = protocol.parse(line) catch refusal {
-      return connection.send(protocol.error_line(refusal))
+    is_in_session = technician.has_session()
+    connection.idle_timeout = if is_in_session {
+      idle_timeout_in_session
+    } else {
+      options.idle_timeout
     }
 
-    reply = (answer(request, catalog) + "ok\n") catch refusal { protocol.error_line(refusal) }
+    connection.evict_when_full = if is_in_session { :never } else { :any_idle }
+    connection.mark_idle()  // A shutdown doesn't wait for a connection that is between requests.
+
+    request = read_request(edit connection) catch Refusal(refusal) {
+      connection.send(protocol.error_line(refusal))
+
+      // The client may be speaking some other protocol. But a typo mustn't cost it a session.
+      if refusal is :bad_arguments or is_in_session { continue }
+      return
+    }
+
+    reply = (technician.answer(request, catalog) + "ok\n") catch refusal {
+      protocol.error_line(refusal)
+    }
+
     connection.send(reply)
     if request is :quit { return }
   }
 }
 
-// Returns the lines that come before `ok`.
-fn answer(request: Request, catalog: Catalog) -> Text {
-  match request {
-    :catalog => protocol.catalog_lines(catalog)
-    :priors(name) => {
-      model = catalog.models.get(name) else fail Refusal.unknown_model
-      priors = model.faults.map((fault, count) => Prior { fault, count })
-      protocol.ranking_lines(Belief(priors, []).ranking())
+fn read_request(edit connection: listener.Connection) -> Request {
+  loop {
+    line = connection.read_line(max_line_size) catch :too_long {
+      connection.skip_line()
+      fail Refusal.line_too_long
     }
-    :quit => ""
+
+    if not line.trim().is_empty() { return protocol.parse(line) }
   }
 }
 
 pub fn send_goodbye(socket: net.Conn, reason: listener.EndReason) {
   match reason {
     :full => _ = Net.write(socket, protocol.error_line(:full))
-    :too_long => _ = Net.write(socket, protocol.error_line(:line_too_long))
-    :draining | :idle | :stopped(_) | :closed | :aborted => {}
+    :draining | :idle | :too_long | :stopped(_) | :closed | :aborted => {}
   }
 }
