@@ -1,24 +1,37 @@
 // Carries out a technician's requests. Each returns the lines that come before `ok`.
+import error
 import ./belief { Belief, Prior }
-import ./catalog { Catalog }
+import ./catalog { Catalog, Model }
+import ./history { Repair }
+import ./keeper { Admission }
 import ./protocol { Refusal, Request }
 import ./session { Budget, Outcome, Session }
 
-// The technician on one connection. The session is kept here alone, so it ends with the connection.
-pub type Technician { session: Session? = none }
+type Job { admission: Admission, model: Text, session: Session }
+
+// The technician on one connection. The job is kept here alone, so it ends with the connection.
+pub type Technician { job: Job? = none }
 
 pub fn Technician.new() -> Technician { Technician {} }
 
-pub fn Technician.has_session(self) -> Bool { @session is not none }
+pub fn Technician.has_session(self) -> Bool { @job is not none }
 
 pub fn Technician.answer(edit self, request: Request, catalog: Catalog) -> Text fails Refusal {
   match request {
     :open(model, budget, symptoms) => @open(model, budget, symptoms, catalog)
     :report(name, outcome) => @report(name, outcome, catalog)
+    :confirm(fault) => @confirm(fault, catalog)
     :abandon => @abandon()
-    :priors(model) => protocol.ranking_lines(Belief(priors_of(model, catalog), []).ranking())
+    :priors(model) => show_priors(model, catalog)
     :catalog => protocol.catalog_lines(catalog)
     :quit => ""
+  } catch error.Error(cause) {
+    Log.line("couldn't reach the history: {cause}")
+    fail if request is :confirm(_) and not cause.had_no_effect() {
+      Refusal.in_doubt
+    } else {
+      Refusal.unavailable
+    }
   }
 }
 
@@ -31,25 +44,54 @@ fn Technician.open(
 ) -> Text {
   if @has_session() { fail Refusal.session_open }
   odds = symptoms.map(name => catalog.symptoms.get(name) else fail Refusal.unknown_symptom)
-  session = Session(priors_of(model, catalog), odds, budget)
-  lines = protocol.advice_lines(session, catalog)
-  @session = session
+  session = Session(priors(find_model(model, catalog), repair_counts(model, catalog)), odds, budget)
+  admission = keeper.admit(model)
+  lines = "session {admission.session}\n{protocol.advice_lines(session, catalog)}"
+  @job = Job { admission, model, session }
   lines
 }
 
 fn Technician.report(edit self, name: Str, outcome: Outcome, catalog: Catalog) -> Text {
-  edit session = @session else fail Refusal.no_session
+  edit job = @job else fail Refusal.no_session
   run = catalog.tests.get(name) else fail Refusal.unknown_test
-  session.record(name, run, outcome) catch _ { fail Refusal.already_run }
-  protocol.advice_lines(session, catalog)
+  job.session.record(name, run, outcome) catch _ { fail Refusal.already_run }
+  protocol.advice_lines(job.session, catalog)
+}
+
+fn Technician.confirm(edit self, fault: Str, catalog: Catalog) -> Text {
+  job = @job else fail Refusal.no_session
+  if not find_model(job.model, catalog).faults.has(fault) { fail Refusal.unknown_fault }
+  repair = keeper.confirm(job.admission, fault)
+  @job = none
+  protocol.ending_line(repair)
 }
 
 fn Technician.abandon(edit self) -> Text {
-  _ = @session.take() else fail Refusal.no_session
-  "abandoned\n"
+  _ = @job.take() else fail Refusal.no_session
+  protocol.ending_line(none)
 }
 
-fn priors_of(name: Str, catalog: Catalog) -> List<Prior> {
-  model = catalog.models.get(name) else fail Refusal.unknown_model
-  model.faults.map((fault, count) => Prior { fault, count })
+fn show_priors(name: Str, catalog: Catalog) -> Text {
+  model = find_model(name, catalog)
+  counts = repair_counts(name, catalog)
+  protocol.ranking_lines(Belief(priors(model, counts), []).ranking())
+    + protocol.repair_lines(counts)
+}
+
+fn find_model(name: Str, catalog: Catalog) -> read Model {
+  catalog.models.get(name) else fail Refusal.unknown_model
+}
+
+// How many repairs have been confirmed for each of the model's faults.
+fn repair_counts(model: Str, catalog: Catalog) -> Map<Text, Int> {
+  repairs = find_model(model, catalog).faults.map((fault, _) => Repair { model, fault })
+  counts = keeper.counts(repairs)
+  Map.of_pairs(List.filled_by(repairs.size, i => (repairs[i].fault, counts[i])))
+}
+
+fn priors(model: Model, repair_counts: Map<Text, Int>) -> List<Prior> {
+  model.faults.map((fault, starting_count) => Prior {
+    fault,
+    count: starting_count + repair_counts[fault],
+  })
 }

@@ -6,12 +6,17 @@ import system
 import tasks
 import server/config
 import server/listener
+import server/mailbox
+import server/state_machine
 import ./catalog { Catalog }
+import ./keeper { Inbox }
+import ./storage { Saved }
 import ./talk
 
 data Options is cli.Cli {
   listen: net.Address,  // where technicians connect
   catalog: cli.File,    // the JSON file of models, symptoms and tests
+  data: cli.File?,      // the folder for the confirmed repairs (data by default)
 }
 
 fn read_catalog(file: Path) -> Catalog {
@@ -31,13 +36,19 @@ fn serve(address: net.Address, catalog: Catalog) {
     port => Console.line("listening on {address.line_with_port(port)}"),
     connection => talk.handle_connection(edit connection, catalog),
     talk.send_goodbye,
+    background: keeper.run,
   )
   if not has_listened { tasks.quit(1) }
 }
 
-// The exit code is 2 for a bad option or catalog, and 1 for any other failure.
+// The exit code is 2 for a bad option or catalog, 3 if the data is in use, 4 if it's damaged, and
+// 1 for any other failure.
 fn main() {
   system.private_file_modes()  // so that this machine's other users can't read what it saves
   options = cli.read<Options>("chooser")
-  serve(options.listen, read_catalog(options.catalog.path()))
+  catalog = read_catalog(options.catalog.path())
+  folder: Path = options.data?.path() else "data"
+  with Saved = state_machine.new(), Inbox = mailbox.new() {
+    storage.run(folder, () => serve(options.listen, catalog))
+  }
 }

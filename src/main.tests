@@ -1,5 +1,7 @@
 // These tests run the real main on a simulated network, disk and clock.
-import server/scenarios { checkpoint, run_command, send_sigterm, wait, write_bytes }
+import server/scenarios {
+  checkpoint, close, kill, power_loss, run_command, send_sigterm, start, wait, write_bytes,
+}
 
 const small_catalog: [u8] = embed "small_catalog.json"
 
@@ -97,7 +99,7 @@ fn refusal(connection: Str, line: Str) -> Text {
 
 test "each result brings a new suggestion and ranking" with scenarios {
   with_server(() => {
-    expect send("ann", "open van 20 clicks") == [
+    expect send("ann", "open van 20 clicks")[1..] == [
       "left 20",
       "next volts 5 0.529406",
       "fault battery 0.4706",
@@ -126,13 +128,15 @@ test "each result brings a new suggestion and ranking" with scenarios {
 
 test "a symptom that's named twice is weighed once" with scenarios {
   with_server(() => {
-    expect send("ann", "open van 20 dim clicks dim") == send("bo", "open van 20 clicks dim")
+    expect send("ann", "open van 20 dim clicks dim")[1..]
+      == send("bo", "open van 20 clicks dim")[1..]
   })
 }
 
 test "a refused request leaves the session as it was" with scenarios {
   with_server(() => {
     expect refusal("ann", "result volts pass") == "no_session"
+    expect refusal("ann", "confirm pump") == "no_session"
     expect refusal("ann", "abandon") == "no_session"
     expect refusal("ann", "open van") == "bad_arguments"
     expect refusal("ann", "open boat 60") == "unknown_model"
@@ -142,6 +146,7 @@ test "a refused request leaves the session as it was" with scenarios {
     expect refusal("ann", "open cart 60") == "session_open"
     expect refusal("ann", "result volts fail") == "already_run"
     expect refusal("ann", "result sniff fail") == "unknown_test"
+    expect refusal("ann", "confirm motor") == "unknown_fault"
     expect refusal("ann", "reslut draw fail") == "unknown_command"
     expect refusal("ann", "x".repeat(20_000)) == "line_too_long"
 
@@ -157,5 +162,79 @@ test "a session outlasts a night, but a connection without one is closed" with s
     wait(16h, jumps: 10)
     expect send("ann", "result volts pass").last() == "ok"
     expect write_bytes("bo", "", 1s).is_closed()
+  })
+}
+
+// ## Learning
+
+// The model's counts, as in "repairs pump 1".
+fn learned(model: Str) -> List<Text> {
+  lines = send("office", "priors {model}")
+  close("office")
+  expect lines.last() == "ok"
+  lines.filter(line => line.starts_with("repairs "))
+}
+
+test "a confirmed repair adds one count, to that fault of that model" with scenarios {
+  with_server(() => {
+    _ = send("ann", "open van 60")
+    expect send("ann", "confirm battery") == ["confirmed van battery", "ok"]
+    expect refusal("ann", "confirm battery") == "no_session"
+    expect send("ann", "priors van") == [
+      "fault battery 0.6000",
+      "fault starter 0.2000",
+      "fault pump 0.2000",
+      "repairs battery 1",
+      "ok",
+    ]
+    expect learned("cart") == []
+  })
+}
+
+test "what's learned changes the next session's suggestion" with scenarios {
+  with_server(() => {
+    expect send("ann", "open van 60")[2].starts_with("next volts")
+    _ = send("bo", "open van 60\nconfirm starter\nopen van 60\nconfirm pump\n".repeat(20))
+    expect learned("van") == ["repairs starter 20", "repairs pump 20"]
+    expect send("bo", "open van 60")[2].starts_with("next draw")
+  })
+}
+
+type Ending = abandon | quit | hang_up | hang_up_midway | shutdown | crash
+
+test "a session that ends in any other way adds nothing, even after a reconnect" with scenarios {
+  ending = each(Ending.all)
+  with_server(() => {
+    _ = send("ann", "open van 60 dim\nresult volts fail")
+    match ending {
+      :abandon => expect send("ann", "abandon") == ["abandoned", "ok"]
+      :quit => expect send("ann", "quit") == ["ok"]
+      :hang_up => {}
+      :hang_up_midway => _ = write_bytes("ann", "confirm battery", 1s)
+      :shutdown => send_sigterm()
+      :crash => kill()
+    }
+
+    if ending is not :abandon { close("ann") }
+    if ending is :shutdown | :crash { start([]) }
+    expect refusal("ann", "confirm battery") == "no_session"
+    expect learned("van") == []
+  })
+}
+
+test "counts last through a shutdown, a crash and a power cut" with scenarios {
+  with_server(() => {
+    for round in 1..=3 {
+      expect send("ann", "open van 60\nconfirm pump").last_items(2) == ["confirmed van pump", "ok"]
+      match round {
+        1 => send_sigterm()
+        2 => kill()
+        else => power_loss()
+      }
+
+      close("ann")
+      start([])
+      expect learned("van") == ["repairs pump {round}"]
+    }
   })
 }

@@ -2,26 +2,31 @@
 // one line that begins with `error`.
 import ./belief { Ranked }
 import ./catalog { Catalog }
+import ./history { Repair }
 import ./session { Budget, Outcome, Session }
 
 pub type Request =
   | open(model: Text, budget: Budget, symptoms: Set<Text>)
   | report(name: Text, outcome: Outcome)
+  | confirm(fault: Text)
   | abandon
   | priors(model: Text)
   | catalog
   | quit
 
 pub table Refusal | advice: Str {
-  unknown_command | "the commands are open, result, abandon, priors, catalog and quit"
-  bad_arguments   | "use open MODEL MINUTES [SYMPTOM ...], result TEST pass|fail or priors MODEL"
+  unknown_command | "the commands are open, result, confirm, abandon, priors, catalog and quit"
+  bad_arguments   | "open MODEL MINUTES [SYMPTOM ...], result TEST pass|fail, confirm FAULT"
   line_too_long   | "that line was ignored"
   unknown_model   | "the catalog lists the models"
   unknown_symptom | "the catalog lists the symptoms"
   unknown_test    | "the catalog lists the tests"
+  unknown_fault   | "the ranking lists this model's faults"
   already_run     | "this session has a result for that test"
   no_session      | "open a session first"
   session_open    | "end this session first"
+  unavailable     | "the repair history can't be reached, so try again"
+  in_doubt        | "the repair may have been counted, and it's safe to confirm it again"
   full            | "the server has too many connections"
 }
 
@@ -37,11 +42,12 @@ pub fn parse(line: [u8]) -> Request fails Refusal {
     }
     ["result", name, "pass"] => :report(name, :passed)
     ["result", name, "fail"] => :report(name, :failed)
+    ["confirm", fault] => :confirm(fault)
     ["abandon"] => :abandon
     ["priors", model] => :priors(model)
     ["catalog"] => :catalog
     ["quit"] => :quit
-    ["open" | "result" | "abandon" | "priors" | "catalog" | "quit", ..] =>
+    ["open" | "result" | "confirm" | "abandon" | "priors" | "catalog" | "quit", ..] =>
       fail Refusal.bad_arguments
     else => fail Refusal.unknown_command
   }
@@ -71,4 +77,19 @@ pub fn advice_lines(session: Session, catalog: Catalog) -> Text {
   }
 
   "left {session.minutes_left()}\n{next}\n{ranking_lines(session.ranking())}"
+}
+
+pub fn repair_lines(counts: Map<Text, Int>) -> Text {
+  counts
+    .filter_map((fault, count) => if count > 0 { "repairs {fault} {count}\n" } else { none })
+    .join("")
+}
+
+// Says how a session ended, given the repair that counts for it.
+pub fn ending_line(repair: Repair?) -> Text {
+  if repair is some(Repair { model, fault }) {
+    "confirmed {model} {fault}\n"
+  } else {
+    "abandoned\n"
+  }
 }

@@ -1,0 +1,94 @@
+// The one task that reads and updates the history. It knows which sessions are open, and finishes
+// each request, disk and all, before it takes the next. So no session ends between the check that
+// it's open and the saving of its repair.
+//
+// Open sessions are kept only in memory, so a restart drops them all.
+import error
+import tasks
+import uuid { Uuid }
+import server/mailbox
+import ./history { Confirmation, Repair }
+import ./storage
+
+// How long a technician waits for a stalled disk before being told about it.
+const patience = 20s
+
+type Request =
+  | counts(List<Repair>)
+  | admit(session: Uuid, model: Text)
+  | confirm(session: Uuid, fault: Text)
+  | release(session: Uuid)
+
+// `ended` has the repair that counts for the session, or none if it was abandoned.
+type Reply = counts(List<Int>) | done | ended(Repair?) | failed(error.Error)
+
+pub shared port Inbox = mailbox.Mailbox<Request, Reply>
+
+// ## The keeper's own task
+
+type Keeper { open_models: Map<Uuid, Text> = Map() }
+
+// Runs until it's canceled.
+pub fn run() {
+  var keeper = Keeper {}
+  mailbox.serve(Inbox, request => keeper.handle(request) catch e { :failed(e) })
+}
+
+fn Keeper.handle(edit self, request: Request) -> Reply {
+  match request {
+    :counts(repairs) => :counts(storage.counts(repairs))
+    :admit(session, model) => {
+      @open_models[session] = model
+      :done
+    }
+    :confirm(session, fault) => :ended(@confirm(session, fault))
+    :release(session) => {
+      @open_models.swap_remove(session)
+      :done
+    }
+  }
+}
+
+// If the save fails, the session stays open, so that the technician can try again.
+fn Keeper.confirm(edit self, session: Uuid, fault: Str) -> Repair? {
+  model = try @open_models.get(session)
+  repair = storage.save(Confirmation { session, repair: Repair { model, fault } })
+  @open_models.swap_remove(session)
+  repair
+}
+
+// ## Calls from the connections
+
+// Keeps a session open. However its connection ends, dropping this ends the session too.
+pub unique type Admission { pub readonly session: Uuid } cleanup release(session)
+
+pub fn admit(model: Str) -> Admission {
+  // This comes first, since the keeper may act on a call that then fails.
+  admission = Admission { session: uuid.v4(Random.bytes(16)) }
+  _ = call(:admit(admission.session, model))
+  admission
+}
+
+// This has no time limit, since the keeper would otherwise remember the session forever. So it
+// fails only when the server is stopping.
+fn release(session: Uuid) {
+  _ = mailbox.call(Inbox, :release(session)) catch _ {}
+}
+
+// Returns the repair that counts for the session, or none if the session has been abandoned.
+pub fn confirm(admission: Admission, fault: Str) -> Repair? {
+  :ended(repair) = call(:confirm(admission.session, fault)) else panic("the reply has another kind")
+  repair
+}
+
+// Returns how many sessions have been confirmed with each of these repairs.
+pub fn counts(repairs: [Repair]) -> List<Int> {
+  :counts(numbers) = call(:counts(copy repairs)) else panic("the reply has another kind")
+  numbers
+}
+
+fn call(request: Request) -> Reply {
+  reply = tasks.limit_waits(patience, () => mailbox.call(Inbox, request))
+  if reply is :failed(cause) { fail cause }
+  reply
+}

@@ -1,0 +1,41 @@
+// Keeps the History on disk, as a log of confirmations. Each call returns once what it reports is
+// saved.
+import server/state_machine
+import ./history { Confirmation, History, Repair }
+
+type Query = counts(List<Repair>)
+type Finding = counts(List<Int>)
+
+// The state machine needs a type for refusals, but a confirmation is never refused.
+data NoRefusal {}
+
+pub shared port Saved =
+  state_machine.Machine<History, Confirmation, Query, Repair, NoRefusal, Finding>
+
+// Loads the history from the folder, and keeps it available for as long as `serve` runs.
+pub fn run(folder: Path, serve: concurrent fn()) {
+  state_machine.run(
+    Saved,
+    folder,
+    History.new,
+    execute: (edit history, confirmation) => history.confirm(confirmation),
+    look_up: look_up,
+    serve: serve,
+  )
+}
+
+fn look_up(history: History, query: Query) -> Finding {
+  match query {
+    :counts(repairs) => :counts(repairs.map(repair => history.count(repair)))
+  }
+}
+
+// Returns the repair that counts for the session. If this fails, it may still have been saved.
+pub fn save(confirmation: Confirmation) -> Repair {
+  state_machine.execute(Saved, confirmation) catch NoRefusal(_) { panic("nothing is refused") }
+}
+
+pub fn counts(repairs: [Repair]) -> List<Int> {
+  :counts(numbers) = state_machine.look_up(Saved, :counts(copy repairs))
+  numbers
+}
