@@ -1,5 +1,6 @@
 // Carries out a technician's requests. Each returns the lines that come before `ok`.
 import error
+import uuid { Uuid }
 import ./belief { Belief, Prior }
 import ./catalog { Catalog, Model }
 import ./history { Repair }
@@ -21,7 +22,7 @@ pub fn Technician.answer(edit self, request: Request, catalog: Catalog) -> Text 
     :open(model, budget, symptoms) => @open(model, budget, symptoms, catalog)
     :report(name, outcome) => @report(name, outcome, catalog)
     :confirm(fault) => @confirm(fault, catalog)
-    :abandon => @abandon()
+    :abandon(session) => @abandon(session)
     :priors(model) => show_priors(model, catalog)
     :catalog => protocol.catalog_lines(catalog)
     :quit => ""
@@ -63,12 +64,18 @@ fn Technician.confirm(edit self, fault: Str, catalog: Catalog) -> Text {
   if not find_model(job.model, catalog).faults.has(fault) { fail Refusal.unknown_fault }
   repair = keeper.confirm(job.admission, fault)
   @job = none
+  if repair is none { fail Refusal.abandoned }
   protocol.ending_line(repair)
 }
 
-fn Technician.abandon(edit self) -> Text {
-  _ = @job.take() else fail Refusal.no_session
-  protocol.ending_line(none)
+// A technician who was cut off names the old session, to learn for certain whether it counted. The
+// server may still think that its connection is alive, with a confirmation on the way.
+fn Technician.abandon(edit self, named: Uuid?) -> Text {
+  own = @job?.admission.session
+  session = (named else own) else fail Refusal.no_session
+  repair = keeper.abandon(session)
+  if own == session { @job = none }
+  protocol.ending_line(repair)
 }
 
 fn show_priors(name: Str, catalog: Catalog) -> Text {

@@ -17,6 +17,7 @@ type Request =
   | counts(List<Repair>)
   | admit(session: Uuid, model: Text)
   | confirm(session: Uuid, fault: Text)
+  | abandon(session: Uuid)
   | release(session: Uuid)
 
 // `ended` has the repair that counts for the session, or none if it was abandoned.
@@ -35,6 +36,26 @@ pub fn run() {
 }
 
 fn Keeper.handle(edit self, request: Request) -> Reply {
+  // **Only the confirmation of an open session is saved,** with the model that it was opened for.
+  claim before storage.save(saved) {
+    request is :confirm(session, fault)
+      and saved.session == session
+      and saved.repair.fault == fault
+      and (old @open_models).get(session) == saved.repair.model
+  }
+
+  // **A session that's abandoned or dropped is no longer open,** even if the disk fails, and only
+  // admitting a session opens it.
+  claim if request is :abandon(session) | :release(session) { not @open_models.has(session) }
+  claim every session, _ in @open_models {
+    (old @open_models).has(session) or (request is :admit(admitted, _) and admitted == session)
+  }
+
+  // An open session's confirmation is answered only once it's saved, and with what was saved.
+  claim if succeeds and request is :confirm(session, _) and (old @open_models).has(session) {
+    any storage.save(_) returned repair { result is :ended(counted) and counted == repair }
+  }
+
   match request {
     :counts(repairs) => :counts(storage.counts(repairs))
     :admit(session, model) => {
@@ -42,6 +63,10 @@ fn Keeper.handle(edit self, request: Request) -> Reply {
       :done
     }
     :confirm(session, fault) => :ended(@confirm(session, fault))
+    :abandon(session) => {
+      @open_models.swap_remove(session)
+      :ended(storage.repair_of(session))
+    }
     :release(session) => {
       @open_models.swap_remove(session)
       :done
@@ -51,7 +76,8 @@ fn Keeper.handle(edit self, request: Request) -> Reply {
 
 // If the save fails, the session stays open, so that the technician can try again.
 fn Keeper.confirm(edit self, session: Uuid, fault: Str) -> Repair? {
-  model = try @open_models.get(session)
+  // An earlier try may have gone through after its caller stopped waiting.
+  model = @open_models.get(session) else return storage.repair_of(session)
   repair = storage.save(Confirmation { session, repair: Repair { model, fault } })
   @open_models.swap_remove(session)
   repair
@@ -78,6 +104,13 @@ fn release(session: Uuid) {
 // Returns the repair that counts for the session, or none if the session has been abandoned.
 pub fn confirm(admission: Admission, fault: Str) -> Repair? {
   :ended(repair) = call(:confirm(admission.session, fault)) else panic("the reply has another kind")
+  repair
+}
+
+// Makes sure that the session can't be confirmed from now on, and returns its repair if it already
+// has been.
+pub fn abandon(session: Uuid) -> Repair? {
+  :ended(repair) = call(:abandon(session)) else panic("the reply has another kind")
   repair
 }
 

@@ -1,4 +1,5 @@
 // These tests run the real main on a simulated network, disk and clock.
+import tasks
 import server/scenarios {
   checkpoint, close, kill, power_loss, run_command, send_sigterm, start, wait, write_bytes,
 }
@@ -235,6 +236,61 @@ test "counts last through a shutdown, a crash and a power cut" with scenarios {
       close("ann")
       start([])
       expect learned("van") == ["repairs pump {round}"]
+    }
+  })
+}
+
+// ## Reconnecting
+
+// Opens a session on a van, and returns its id.
+fn open_van(connection: Str) -> Text {
+  send(connection, "open van 60")[0].strip_prefix("session ") else panic("no session was opened")
+}
+
+test "a technician who missed the reply can learn that the repair counted" with scenarios {
+  with_server(() => {
+    id = open_van("ann")
+    _ = send("ann", "confirm pump")
+    kill()
+    start([])
+    expect send("ann-again", "abandon {id}") == ["confirmed van pump", "ok"]
+    expect learned("van") == ["repairs pump 1"]
+  })
+}
+
+test "a confirmation that arrives after its session was abandoned doesn't count" with scenarios {
+  with_server(() => {
+    id = open_van("ann")
+    _ = open_van("ann-again")
+    expect send("ann-again", "abandon {id}") == ["abandoned", "ok"]
+    expect send("ann-again", "confirm pump") == ["confirmed van pump", "ok"]
+
+    expect refusal("ann", "confirm pump") == "abandoned"
+    expect refusal("ann", "confirm pump") == "no_session"
+    expect learned("van") == ["repairs pump 1"]
+  })
+}
+
+test "a technician may abandon their own session by its id" with scenarios {
+  with_server(() => {
+    expect send("ann", "abandon {open_van("ann")}") == ["abandoned", "ok"]
+    expect refusal("ann", "confirm pump") == "no_session"
+  })
+}
+
+test "when a confirmation races an abandonment, both are told the same" with scenarios {
+  with_server(() => {
+    id = open_van("ann")
+    _ = send("ann-again", "catalog")
+    (confirming, abandoning) = simulate(only: [], () => {
+      tasks.all(() => send("ann", "confirm pump"), () => send("ann-again", "abandon {id}"))
+    })
+
+    if abandoning == ["abandoned", "ok"] {
+      expect confirming[0].starts_with("error abandoned") and learned("van") == []
+    } else {
+      expect confirming == ["confirmed van pump", "ok"] and abandoning == confirming
+      expect learned("van") == ["repairs pump 1"]
     }
   })
 }

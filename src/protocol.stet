@@ -1,5 +1,6 @@
 // The words on the wire. A request is one line, and a reply is some lines and then `ok`, or else
 // one line that begins with `error`.
+import uuid { Uuid }
 import ./belief { Ranked }
 import ./catalog { Catalog }
 import ./history { Repair }
@@ -9,14 +10,17 @@ pub type Request =
   | open(model: Text, budget: Budget, symptoms: Set<Text>)
   | report(name: Text, outcome: Outcome)
   | confirm(fault: Text)
-  | abandon
+  | abandon(session: Uuid?)  // none for this connection's own
   | priors(model: Text)
   | catalog
   | quit
 
+const usage = "the forms are open MODEL MINUTES [SYMPTOM ...], result TEST pass|fail, "
+  + "confirm FAULT, abandon [SESSION], priors MODEL, catalog and quit"
+
 pub table Refusal | advice: Str {
   unknown_command | "the commands are open, result, confirm, abandon, priors, catalog and quit"
-  bad_arguments   | "open MODEL MINUTES [SYMPTOM ...], result TEST pass|fail, confirm FAULT"
+  bad_arguments   | usage
   line_too_long   | "that line was ignored"
   unknown_model   | "the catalog lists the models"
   unknown_symptom | "the catalog lists the symptoms"
@@ -25,6 +29,7 @@ pub table Refusal | advice: Str {
   already_run     | "this session has a result for that test"
   no_session      | "open a session first"
   session_open    | "end this session first"
+  abandoned       | "this session was abandoned, so its repair wasn't counted"
   unavailable     | "the repair history can't be reached, so try again"
   in_doubt        | "the repair may have been counted, and it's safe to confirm it again"
   full            | "the server has too many connections"
@@ -43,7 +48,8 @@ pub fn parse(line: [u8]) -> Request fails Refusal {
     ["result", name, "pass"] => :report(name, :passed)
     ["result", name, "fail"] => :report(name, :failed)
     ["confirm", fault] => :confirm(fault)
-    ["abandon"] => :abandon
+    ["abandon"] => :abandon(none)
+    ["abandon", id] => :abandon(uuid.parse(id) else fail Refusal.bad_arguments)
     ["priors", model] => :priors(model)
     ["catalog"] => :catalog
     ["quit"] => :quit

@@ -13,6 +13,7 @@ test "a command with the wrong arguments is told apart from a line that isn't a 
       "open van 99999999999999999999999",
       "open van soon",
       "result volts maybe",
+      "abandon 17",
       "priors",
       "quit now",
     )

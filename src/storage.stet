@@ -1,16 +1,17 @@
 // Keeps the History on disk, as a log of confirmations. Each call returns once what it reports is
 // saved.
+import uuid { Uuid }
 import server/state_machine
 import ./history { Confirmation, History, Repair }
 
-type Query = counts(List<Repair>)
-type Finding = counts(List<Int>)
+type Query = counts(List<Repair>) | repair_of(session: Uuid)
+type Found = counts(List<Int>) | repair(Repair?)
 
 // The state machine needs a type for refusals, but a confirmation is never refused.
 data NoRefusal {}
 
 pub shared port Saved =
-  state_machine.Machine<History, Confirmation, Query, Repair, NoRefusal, Finding>
+  state_machine.Machine<History, Confirmation, Query, Repair, NoRefusal, Found>
 
 // Loads the history from the folder, and keeps it available for as long as `serve` runs.
 pub fn run(folder: Path, serve: concurrent fn()) {
@@ -24,9 +25,10 @@ pub fn run(folder: Path, serve: concurrent fn()) {
   )
 }
 
-fn look_up(history: History, query: Query) -> Finding {
+fn look_up(history: History, query: Query) -> Found {
   match query {
     :counts(repairs) => :counts(repairs.map(repair => history.count(repair)))
+    :repair_of(session) => :repair(history.repair_of(session))
   }
 }
 
@@ -36,6 +38,13 @@ pub fn save(confirmation: Confirmation) -> Repair {
 }
 
 pub fn counts(repairs: [Repair]) -> List<Int> {
-  :counts(numbers) = state_machine.look_up(Saved, :counts(copy repairs))
+  :counts(numbers) =
+    state_machine.look_up(Saved, :counts(copy repairs)) else panic("the answer has another kind")
   numbers
+}
+
+pub fn repair_of(session: Uuid) -> Repair? {
+  :repair(repair) =
+    state_machine.look_up(Saved, :repair_of(session)) else panic("the answer has another kind")
+  repair
 }
