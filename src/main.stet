@@ -13,6 +13,10 @@ import ./keeper { Inbox }
 import ./storage { Saved }
 import ./talk
 
+// Nothing is counted except through the keeper, which checks that the session is open.
+claim never uses state_machine.execute except [storage.save]
+claim never uses storage.save except [keeper.Keeper.handle]
+
 data Options is cli.Cli {
   listen: net.Address,  // where technicians connect
   catalog: cli.File,    // the JSON file of models, symptoms and tests

@@ -1,7 +1,8 @@
 // These tests run the real main on a simulated network, disk and clock.
 import tasks
 import server/scenarios {
-  checkpoint, close, kill, power_loss, run_command, send_sigterm, start, wait, write_bytes,
+  checkpoint, close, kill, power_loss, run_command, send_sigterm, set_disk_fault, start, wait,
+  write_bytes,
 }
 
 const small_catalog: [u8] = embed "small_catalog.json"
@@ -292,5 +293,85 @@ test "when a confirmation races an abandonment, both are told the same" with sce
       expect confirming == ["confirmed van pump", "ok"] and abandoning == confirming
       expect learned("van") == ["repairs pump 1"]
     }
+  })
+}
+
+// ## Races and failures
+
+test "technicians who confirm at once each add one count" with scenarios {
+  with_server(() => {
+    for i in 0..3 { _ = open_van("bay-{i}") }
+    replies = simulate(only: [], () => tasks.map_index(3, i => send("bay-{i}", "confirm pump")))
+    expect replies.all(reply => reply == ["confirmed van pump", "ok"])
+    expect learned("van") == ["repairs pump 3"]
+  })
+}
+
+test "whatever fails, a session counts exactly if its technician is told so" with scenarios {
+  with_server(() => {
+    faults = ["battery", "starter"]
+    ids = faults.map(fault => open_van(fault))
+    dropped = open_van("dropped")
+    replies = simulate(() => {
+      close("dropped")
+      tasks.map(faults, fault => send(fault, "confirm {fault}"))
+    })
+
+    // Each technician reconnects, and asks what became of the old session.
+    wait(1m)
+    var counted = List<Text>()
+    for i, fault in faults {
+      confirmed: List<Text> = ["confirmed van {fault}", "ok"]
+      ending = send("office", "abandon {ids[i]}")
+      if replies[i] == confirmed { expect ending == confirmed }
+      if ending == confirmed {
+        counted.push("repairs {fault} 1")
+      } else {
+        expect ending == ["abandoned", "ok"]
+      }
+    }
+
+    expect send("office", "abandon {dropped}") == ["abandoned", "ok"]
+    expect learned("van") == counted
+
+    // Those answers stand through more work and a power cut.
+    expect send("cart", "open cart 60\nconfirm motor").has("confirmed cart motor")
+    power_loss()
+    start([])
+    expect learned("van") == counted and learned("cart") == ["repairs motor 1"]
+  })
+}
+
+fn send_patiently(connection: Str, line: Str) -> Text {
+  write_bytes(connection, "{line}\n", 1m).bytes().utf8_lossy()
+}
+
+test "on a full disk, diagnosis goes on, and a repair can be confirmed later" with scenarios {
+  with_server(() => {
+    _ = open_van("ann")
+    set_disk_fault(:full)
+    expect send_patiently("ann", "confirm pump").starts_with("error unavailable")
+    expect send("bo", "open van 60").last() == "ok" and learned("van") == []
+
+    set_disk_fault(:ok)
+    wait(10s)
+    expect send("ann", "confirm pump") == ["confirmed van pump", "ok"]
+    expect learned("van") == ["repairs pump 1"]
+  })
+}
+
+test "a repair that's confirmed again after a stalled disk counts once" with scenarios {
+  line = each("confirm pump", "confirm starter", "abandon")
+  with_server(() => {
+    _ = open_van("ann")
+    _ = open_van("bo")
+    set_disk_fault(:slow(25s))
+    expect send_patiently("ann", "confirm pump").starts_with("error in_doubt")
+    expect send("bo", "result volts pass").last() == "ok"
+
+    set_disk_fault(:ok)
+    wait(1m)
+    expect send("ann", line) == ["confirmed van pump", "ok"]
+    expect learned("van") == ["repairs pump 1"]
   })
 }
