@@ -6,12 +6,13 @@ import server/scenarios {
 }
 
 const small_catalog: [u8] = embed "small_catalog.json"
+const example_catalog: [u8] = embed "../example_catalog.json"
 
-fn with_server(scenario: fn()) {
+fn with_server(catalog: [u8] = small_catalog, scenario: fn()) {
   scenarios.run(
     main,
     settings: ["--listen", "127.0.0.1:8090", "--catalog", "catalog.json"],
-    files: [("catalog.json", small_catalog)],
+    files: [("catalog.json", catalog)],
     scenario,
   )
 }
@@ -125,6 +126,24 @@ test "each result brings a new suggestion and ranking" with scenarios {
       "fault battery 0.0120",
       "ok",
     ]
+  })
+}
+
+test "the example catalog leads to a worn alternator, as README.md shows" with scenarios {
+  with_server(example_catalog, () => {
+    expect send("ann", "open diesel-van 30 no-crank dim-lights")[1..5] == [
+      "left 30",
+      "next charging-voltage 5 0.476061",
+      "fault battery 0.7045",
+      "fault alternator 0.1761",
+    ]
+    expect send("ann", "result charging-voltage fail")[..4] == [
+      "left 25",
+      "next ground-drop 10 0.404779",
+      "fault alternator 0.7787",
+      "fault ground-strap 0.1208",
+    ]
+    expect send("ann", "confirm alternator") == ["confirmed diesel-van alternator", "ok"]
   })
 }
 
