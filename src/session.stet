@@ -35,6 +35,7 @@ pub fn Session.record(edit self, name: Name, run: Test, outcome: Outcome) fails 
   claim @tests_run.has(name)
   claim every earlier, _ in old @tests_run { @tests_run.has(earlier) }
   claim if succeeds { @minutes_left() == old @minutes_left() - run.minutes }
+  claim @budget == old @budget
   claim if fails { identical(self, old self) }
 
   if @tests_run.has(name) { fail AlreadyRun {} }
