@@ -16,3 +16,25 @@
    lose it.
 5. A session that I abandon, or whose connection drops, never counts, even if I reconnect.
 6. The probabilities that I'm shown for a model's faults add up to one.
+
+## Other rules
+- A session keeps the priors that it opened with. Repairs that others confirm affect later sessions.
+- A symptom that isn't named tells nothing, and one that's named twice is weighed once.
+- A result is taken for any test in the catalog, suggested or not, but only once. If that test didn't
+  fit, `left` goes negative and nothing more is suggested.
+- Of equally good tests, the earliest in the catalog is suggested. Gains are rounded to a millionth
+  of a bit, and a test whose gain is 0 is never suggested.
+- Any of the model's faults may be confirmed at any time, whatever its rank.
+- A `confirm` line that arrived whole may count even if its connection drops before the reply.
+- If a session is confirmed again after `error in_doubt`, the first repair that was saved stands, and
+  the reply names it.
+- `abandon ID` answers `abandoned` for any id that hasn't counted, even one that was never issued. If
+  that session's own connection is still alive, it still gets advice, but `confirm` gets
+  `error abandoned`.
+- The catalog is read at startup. Counts are kept by name, so those of a model or fault that's taken
+  out are ignored, and come back with it.
+- A budget is 0 to 1,000,000 minutes, and a line is at most 16 KB. Blank lines are ignored.
+- A line that isn't a command, or is too long, closes the connection unless a session is open.
+- A silent connection is closed after 72 hours if it has a session. Without one, it's closed after 10
+  minutes, or sooner if the server is full.
+- A request that needs the saved counts waits 20 seconds for a stalled disk, and then gets an error.
