@@ -2,7 +2,7 @@
 import tasks
 import server/scenarios {
   checkpoint, close, kill, power_loss, run_command, send_sigterm, set_disk_fault, start, wait,
-  write_bytes,
+  write_bytes, write_file,
 }
 
 const small_catalog: [u8] = embed "small_catalog.json"
@@ -186,6 +186,49 @@ test "a session outlasts a night, but a connection without one is closed" with s
   })
 }
 
+// Listens on the connection, without breaking its silence.
+fn is_closed(connection: Str) -> Bool { write_bytes(connection, "", 1s).is_closed() }
+
+test "a connection without a session is closed after 10 minutes of silence" with scenarios {
+  lines = each("catalog", "open van 60\nabandon", "open van 60\nconfirm pump", "open boat 60")
+  with_server(() => {
+    _ = send("ann", lines)
+    wait(9m + 50s)
+    expect not is_closed("ann")
+    wait(20s)
+    expect is_closed("ann")
+  })
+}
+
+test "a session is closed after 72 hours of silence, and adds nothing" with scenarios {
+  unfinished_line = each("", "confirm pump")
+  with_server(() => {
+    id = open_van("ann")
+    wait(71h, jumps: 10)
+    expect send("ann", "result pressure fail").last() == "ok"  // The 72 hours begin again.
+    _ = write_bytes("ann", unfinished_line, 1s)
+
+    wait(71h + 59m, jumps: 10)
+    expect not is_closed("ann")
+    wait(2m)
+    expect is_closed("ann")
+
+    expect learned("van") == []
+    expect refusal("ann-again", "confirm pump") == "no_session"
+    expect send("ann-again", "abandon {id}") == ["abandoned", "ok"]
+  })
+}
+
+test "a line may have 16 KB, and no part of a longer one is carried out" with scenarios {
+  with_server(() => {
+    _ = open_van("ann")
+    expect refusal("ann", "confirm pump".pad_end(16_385)) == "line_too_long"
+    expect refusal("ann", "confirm pump".pad_start(20_000)) == "line_too_long"
+    expect send("ann", "confirm starter".pad_end(16_384)) == ["confirmed van starter", "ok"]
+    expect learned("van") == ["repairs starter 1"]
+  })
+}
+
 // ## Learning
 
 // The model's counts, as in "repairs pump 1".
@@ -218,6 +261,51 @@ test "what's learned changes the next session's suggestion" with scenarios {
     _ = send("bo", "open van 60\nconfirm starter\nopen van 60\nconfirm pump\n".repeat(20))
     expect learned("van") == ["repairs starter 20", "repairs pump 20"]
     expect send("bo", "open van 60")[2].starts_with("next draw")
+  })
+}
+
+test "a session keeps the priors that it opened with" with scenarios {
+  with_server(() => {
+    for name in ["ann", "bo"] { _ = send(name, "open van 60") }
+    before_repairs = send("bo", "result volts pass")
+    _ = send("cy", "open van 60\nconfirm pump\n".repeat(5))
+    expect learned("van") == ["repairs pump 5"]
+
+    expect send("ann", "result volts pass") == before_repairs
+    expect before_repairs[2..4] == ["fault starter 0.4500", "fault pump 0.4500"]
+
+    _ = send("ann", "abandon\nopen van 60")
+    expect send("ann", "result volts pass")[2..4] == ["fault pump 0.8308", "fault starter 0.1384"]
+  })
+}
+
+// Restarts the server with this catalog.
+fn change_catalog(catalog: [u8]) {
+  write_file("catalog.json", catalog)
+  start([])
+}
+
+// It has no cart and no pump, and the van's other faults have changed places.
+const reduced_catalog =
+  `{"models": {"van": {"faults": {"starter": 1, "battery": 2}}},` + `"symptoms": {}, "tests": {}}`
+
+test "the counts of a model or fault that leaves the catalog come back with it" with scenarios {
+  with_server(() => {
+    _ = send("ann", "open van 60\nconfirm pump\n".repeat(2) + "open van 60\nconfirm starter")
+    _ = send("ann", "open cart 60\nconfirm motor")
+
+    change_catalog(reduced_catalog)
+    expect refusal("bo", "priors cart") == "unknown_model"
+    expect send("bo", "priors van")
+      == ["fault starter 0.5000", "fault battery 0.5000", "repairs starter 1", "ok"]
+    _ = open_van("bo")
+    expect refusal("bo", "confirm pump") == "unknown_fault"
+    expect send("bo", "confirm battery") == ["confirmed van battery", "ok"]
+
+    change_catalog(small_catalog)
+    expect learned("van") == ["repairs battery 1", "repairs starter 1", "repairs pump 2"]
+    expect learned("cart") == ["repairs motor 1"]
+    expect send("cy", "open cart 0")[3..] == ["fault motor 0.6667", "fault battery 0.3333", "ok"]
   })
 }
 
