@@ -1,5 +1,6 @@
 // Carries out a technician's requests. Each returns the lines that come before `ok`.
 import error
+import tasks
 import uuid { Uuid }
 import ./belief { Belief, Prior }
 import ./catalog { Catalog, Model }
@@ -7,6 +8,9 @@ import ./history { Repair }
 import ./keeper { Admission }
 import ./protocol { Refusal, Request }
 import ./session { Budget, Outcome, Session }
+
+// How long a request waits for a stalled disk before the technician is told about it.
+const patience = 20s
 
 type Job { admission: Admission, model: Text, session: Session }
 
@@ -18,7 +22,7 @@ pub fn Technician.new() -> Technician { Technician {} }
 pub fn Technician.has_session(self) -> Bool { @job is not none }
 
 pub fn Technician.answer(edit self, request: Request, catalog: Catalog) -> Text fails Refusal {
-  match request {
+  tasks.limit_waits(patience, () => match request {
     :open(model, budget, symptoms) => @open(model, budget, symptoms, catalog)
     :report(name, outcome) => @report(name, outcome, catalog)
     :confirm(fault) => @confirm(fault, catalog)
@@ -26,7 +30,7 @@ pub fn Technician.answer(edit self, request: Request, catalog: Catalog) -> Text 
     :priors(model) => show_priors(model, catalog)
     :catalog => protocol.catalog_lines(catalog)
     :quit => ""
-  } catch error.Error(cause) {
+  }) catch error.Error(cause) {
     Log.line("couldn't reach the history: {cause}")
     fail if request is :confirm(_) and not cause.had_no_effect() {
       Refusal.in_doubt
@@ -63,7 +67,7 @@ fn Technician.confirm(edit self, fault: Str, catalog: Catalog) -> Text {
   job = @job else fail Refusal.no_session
   if not find_model(job.model, catalog).faults.has(fault) { fail Refusal.unknown_fault }
   repair = keeper.confirm(job.admission, fault)
-  @job = none
+  @end_job()
   if repair is none { fail Refusal.abandoned }
   protocol.ending_line(repair)
 }
@@ -74,8 +78,13 @@ fn Technician.abandon(edit self, named: Uuid?) -> Text {
   own = @job?.admission.session
   session = (named else own) else fail Refusal.no_session
   repair = keeper.abandon(session)
-  if own == session { @job = none }
+  if own == session { @end_job() }
   protocol.ending_line(repair)
+}
+
+// Forgets a session that the keeper has closed.
+fn Technician.end_job(edit self) {
+  if take @job.take() is some(job) { job.admission.discard() }
 }
 
 fn show_priors(name: Str, catalog: Catalog) -> Text {

@@ -4,14 +4,10 @@
 //
 // Open sessions are kept only in memory, so a restart drops them all.
 import error
-import tasks
 import uuid { Uuid }
 import server/mailbox
 import ./history { Confirmation, Repair }
 import ./storage
-
-// How long a technician waits for a stalled disk before being told about it.
-const patience = 20s
 
 type Request =
   | counts(List<Repair>)
@@ -91,12 +87,19 @@ pub unique type Admission { pub readonly session: Uuid } cleanup release(session
 pub fn admit(model: Str) -> Admission {
   // This comes first, since the keeper may act on a call that then fails.
   admission = Admission { session: uuid.v4(Random.bytes(16)) }
-  _ = call(:admit(admission.session, model))
+  _ = call(:admit(admission.session, model)) catch cause {
+    if cause.had_no_effect() { admission.discard() }
+    fail cause
+  }
+
   admission
 }
 
-// This has no time limit, since the keeper would otherwise remember the session forever. So it
-// fails only when the server is stopping.
+// Drops the admission of a session that the keeper is known not to have open. Releasing it would
+// hold up the technician's reply behind other sessions' saves, however long those take.
+pub fn Admission.discard(take self) { @cancel_cleanup() }
+
+// This has no time limit of its own, since the keeper would otherwise remember the session forever.
 fn release(session: Uuid) {
   _ = mailbox.call(Inbox, :release(session)) catch _ {}
 }
@@ -121,7 +124,7 @@ pub fn counts(repairs: [Repair]) -> List<Int> {
 }
 
 fn call(request: Request) -> Reply {
-  reply = tasks.limit_waits(patience, () => mailbox.call(Inbox, request))
+  reply = mailbox.call(Inbox, request)
   if reply is :failed(cause) { fail cause }
   reply
 }

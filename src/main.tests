@@ -482,3 +482,46 @@ test "a repair that's confirmed again after a stalled disk counts once" with sce
     expect learned("van") == ["repairs pump 1"]
   })
 }
+
+// Sends a line after a pause, and returns the reply and how many whole seconds it took.
+fn send_after(pause: Duration, connection: Str, line: Str) -> (Text, Int) {
+  wait(pause)
+  sent = checkpoint().at
+  reply = send_patiently(connection, line)
+  (reply, (checkpoint().at - sent) / 1000)
+}
+
+test "a session's ending is answered without waiting for later saves" with scenarios {
+  (line, reply) = each(("confirm pump", "confirmed van pump\nok\n"), ("abandon", "abandoned\nok\n"))
+  with_server(() => {
+    for name in ["first", "ann", "last"] { _ = open_van(name) }
+    set_disk_fault(:slow(9s))
+    (_, answer, _) = tasks.all(
+      () => send_after(0s, "first", "confirm battery"),
+      () => send_after(1s, "ann", line),
+      () => send_after(8s, "last", "confirm battery"),
+    )
+
+    expect answer == (reply, if line == "abandon" { 8 } else { 17 })
+  })
+}
+
+test "opening a session waits 20 seconds in all, even if the disk stalls partway" with scenarios {
+  with_server(() => {
+    for name in ["first", "last"] { _ = open_van(name) }
+    set_disk_fault(:slow(19s))
+
+    // Ann's counts are read after the first save, and her admission is behind the second.
+    (_, (reply, seconds), _) = tasks.all(
+      () => send_after(0s, "first", "confirm battery"),
+      () => send_after(1s, "ann", "open van 60"),
+      () => send_after(2s, "last", "confirm battery"),
+    )
+
+    expect seconds == 20 and reply.starts_with("error unavailable")
+    set_disk_fault(:ok)
+    wait(1m)
+    expect refusal("ann", "confirm pump") == "no_session"
+    expect send("ann", "open van 60").last() == "ok"
+  })
+}
