@@ -32,11 +32,11 @@ fn read_catalog(file: Path) -> Catalog {
   catalog
 }
 
-fn serve(address: net.Address, catalog: Catalog) {
+fn serve(address: net.Address, limits: listener.Options, catalog: Catalog) {
   has_listened = listener.serve(
     address.host,
     address.port,
-    talk.options,
+    limits,
     port => Console.line("listening on {address.line_with_port(port)}"),
     connection => talk.handle_connection(edit connection, catalog),
     talk.send_goodbye,
@@ -47,12 +47,14 @@ fn serve(address: net.Address, catalog: Catalog) {
 
 // The exit code is 2 for a bad option or catalog, 3 if the data is in use, 4 if it's damaged, and
 // 1 for any other failure.
-fn main() {
+fn main() { run(talk.options) }
+
+fn run(limits: listener.Options) {
   system.private_file_modes()  // so that this machine's other users can't read what it saves
   options = cli.read<Options>("chooser")
   catalog = read_catalog(options.catalog.path())
   folder: Path = options.data?.path() else "data"
   with Saved = state_machine.new(), Inbox = mailbox.new() {
-    storage.run(folder, () => serve(options.listen, catalog))
+    storage.run(folder, () => serve(options.listen, limits, catalog))
   }
 }

@@ -229,6 +229,56 @@ test "a line may have 16 KB, and no part of a longer one is carried out" with sc
   })
 }
 
+// ## A full server
+
+fn main_for_three() -> u8 {
+  run(listener.Options { ..talk.options, max_connections: 3 }) catch _ { return 1 }
+  0
+}
+
+fn with_room_for_three(scenario: fn()) {
+  scenarios.run(
+    main_for_three,
+    settings: ["--listen", "127.0.0.1:8090", "--catalog", "catalog.json"],
+    files: [("catalog.json", small_catalog)],
+    scenario,
+  )
+}
+
+test "a full server refuses newcomers, and closes no open session" with scenarios {
+  silence = each(0s, 1m, 71h)
+  unfinished_line = each("", "confirm")
+  with_room_for_three(() => {
+    for i in 0..3 { _ = open_van("bay-{i}") }
+    _ = write_bytes("bay-0", unfinished_line, 1s)
+    wait(silence, jumps: 10)
+
+    replies = tasks.map_index(4, i => write_bytes("newcomer-{i}", "open van 60\n", 1m))
+    for reply in replies {
+      expect reply.bytes().utf8_lossy() == "error full the server has too many connections\n"
+      expect reply.is_closed()
+    }
+
+    for i in 0..3 {
+      line = if i == 0 { "confirm pump".trim_prefix(unfinished_line) } else { "confirm pump" }
+      expect send("bay-{i}", line) == ["confirmed van pump", "ok"]
+    }
+  })
+}
+
+test "a full server makes room by closing an idle connection that has no session" with scenarios {
+  lines = each("", "catalog\n", "open van 60\nabandon\n", "open van 60\nconfirm pump\n")
+  with_room_for_three(() => {
+    for name in ["ann", "bo"] { _ = open_van(name) }
+    _ = write_bytes("idler", lines, 1s)
+    wait(1m)
+
+    expect send("newcomer", "open van 60").last() == "ok"
+    expect is_closed("idler")
+    for name in ["ann", "bo"] { expect send(name, "result volts pass").last() == "ok" }
+  })
+}
+
 // ## Learning
 
 // The model's counts, as in "repairs pump 1".
