@@ -24,9 +24,12 @@ pub type Belief { suspects: List<Suspect> } where suspects.any(suspect => suspec
 
 pub data Ranked { fault: Name, probability: Probability }
 
+pub spec fn Belief.faults(self) -> [Name] { @suspects.map(suspect => suspect.fault) }
+
 // Applies Bayes' rule. It adds logarithms, since a product of many chances would underflow.
 pub fn Belief.new(priors: [Prior], findings: [Finding]) -> Belief {
   require not priors.is_empty()
+  claim result.faults() == priors.map(prior => prior.fault)
 
   scores = priors.map(prior => {
     F64(prior.count).ln() + findings.sum(finding => finding.chance(prior.fault).ln())
@@ -56,12 +59,38 @@ pub fn Belief.ranking(self) -> List<Ranked> {
   claim every ranked in result { ranked.probability >= 0 }
   claim result.size == @suspects.size
 
-  suspects = @suspects.sorted_by(suspect => -suspect.weight)
+  // **It names each fault once.**
+  claim is_permutation(result.map(ranked => ranked.fault), @faults())
+
+  // **The likeliest comes first,** and each fault is shown with its own share of the weight,
+  // rounded up or down.
+  spec order = @by_weight()
+  spec total = @suspects.sum(suspect => suspect.weight)
+  claim every i, ranked in result {
+    ranked.fault == order[i].fault
+      and -total < ranked.probability.units * total - 10_000 * order[i].weight < total
+  }
+
+  // split_by_weights doesn't claim that its rounding keeps the order.
+  tested claim every i in 1..result.size { result[i - 1].probability >= result[i].probability }
+
+  suspects = @by_weight()
   certainty: Probability = 1
   shares = certainty.split_by_weights(suspects.map(suspect => suspect.weight))
     else panic("some fault has weight")
 
-  List.filled_by(suspects.size, i => Ranked { fault: suspects[i].fault, probability: shares[i] })
+  ranking =
+    List.filled_by(suspects.size, i => Ranked { fault: suspects[i].fault, probability: shares[i] })
+  prove ranking.map(ranked => ranked.fault) == suspects.map(suspect => suspect.fault)
+  proof permutation_map(suspects, @suspects, suspect => suspect.fault)
+  ranking
+}
+
+fn Belief.by_weight(self) -> List<Suspect> {
+  claim is_permutation(result, @suspects)
+  claim every i in 1..result.size { result[i - 1].weight >= result[i].weight }
+
+  @suspects.sorted_by(suspect => -suspect.weight)
 }
 
 // How much a test with these odds is expected to reduce the uncertainty about the fault. That

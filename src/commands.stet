@@ -106,6 +106,12 @@ fn repair_counts(model: Str, catalog: Catalog) -> Map<Text, Int> {
 }
 
 fn priors(model: Model, repair_counts: Map<Text, Int>) -> List<Prior> {
+  // Each of the model's faults is a suspect, with its starting count and its confirmed repairs.
+  claim result.map(prior => prior.fault) == model.faults.keys()
+  claim every prior in result {
+    prior.count == model.faults[prior.fault] + repair_counts[prior.fault]
+  }
+
   model.faults.map((fault, starting_count) => Prior {
     fault,
     count: starting_count + repair_counts[fault],

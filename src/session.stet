@@ -7,7 +7,7 @@ pub type Budget = Int where 0 <= it <= 1_000_000  // in minutes
 pub type Outcome = passed | failed
 
 pub type Session {
-  priors: List<Prior>,
+  pub readonly priors: List<Prior>,
   findings: List<Finding>,
   pub readonly budget: Budget,
   pub readonly tests_run: Map<Name, Cost> = Map(),
@@ -20,7 +20,7 @@ pub data AlreadyRun {}
 // A symptom that wasn't mentioned tells nothing, since nobody may have looked for it.
 pub fn Session.new(take priors: List<Prior>, symptoms: [Odds], budget: Budget) -> Session {
   require not priors.is_empty()
-  claim result.budget == budget and result.tests_run.is_empty()
+  claim result.budget == budget and result.tests_run.is_empty() and result.priors == old priors
 
   Session { priors, findings: symptoms.map(odds => Finding { odds, is_present: true }), budget }
 }
@@ -35,7 +35,7 @@ pub fn Session.record(edit self, name: Name, run: Test, outcome: Outcome) fails 
   claim @tests_run.has(name)
   claim every earlier, _ in old @tests_run { @tests_run.has(earlier) }
   claim if succeeds { @minutes_left() == old @minutes_left() - run.minutes }
-  claim @budget == old @budget
+  claim @budget == old @budget and @priors == old @priors
   claim if fails { identical(self, old self) }
 
   if @tests_run.has(name) { fail AlreadyRun {} }
@@ -43,7 +43,11 @@ pub fn Session.record(edit self, name: Name, run: Test, outcome: Outcome) fails 
   @findings.push(Finding { odds: run.failure, is_present: outcome is :failed })
 }
 
-pub fn Session.ranking(self) -> List<Ranked> { @belief().ranking() }
+pub fn Session.ranking(self) -> List<Ranked> {
+  claim is_permutation(result.map(ranked => ranked.fault), @priors.map(prior => prior.fault))
+
+  @belief().ranking()
+}
 
 fn Session.belief(self) -> Belief { Belief(@priors, @findings) }
 
