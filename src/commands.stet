@@ -8,6 +8,7 @@ import ./history { Repair }
 import ./keeper { Admission }
 import ./protocol { Refusal, Request }
 import ./session { Budget, Outcome, Session }
+import ./worksheet { Worksheet }
 
 // How long a request waits for a stalled disk before the technician is told about it.
 const patience = 20s
@@ -15,14 +16,65 @@ const patience = 20s
 type Job { admission: Admission, model: Text, session: Session }
 
 // The technician on one connection. The job is kept here alone, so it ends with the connection.
-pub type Technician { job: Job? = none }
+pub type Technician {
+  job: Job? = none,
+  worksheet: ProofOnly<Worksheet> = proof_only(worksheet.blank()),
+}
 
-pub fn Technician.new() -> Technician { Technician {} }
+pub fn Technician.new() -> Technician {
+  claim not result.has_session()
+
+  Technician {}
+}
+
+// Whether the open session, if there is one, holds just what this technician has said.
+pub spec fn Technician.is_up_to_date(self, catalog: Catalog) -> Bool {
+  if @job is some(job) {
+    job.model == @worksheet.model and @worksheet.is_held_by(job.session, catalog)
+  }
+}
 
 pub fn Technician.has_session(self) -> Bool { @job is not none }
 
 pub fn Technician.answer(edit self, request: Request, catalog: Catalog) -> Text fails Refusal {
-  tasks.limit_waits(patience, () => match request {
+  proved require @is_up_to_date(catalog)
+
+  // **The session holds the budget, the symptoms and every result that was accepted.**
+  claim identical(
+    @worksheet,
+    if succeeds { (old @worksheet).with_request(request) } else { old @worksheet },
+  )
+  claim @is_up_to_date(catalog)
+
+  // **The advice comes from that session.**
+  claim if succeeds and request is :open(_, _, _) {
+    @job is some(job)
+      and result == "session {job.admission.session}\n{protocol.advice_lines(job.session, catalog)}"
+  }
+
+  claim if succeeds and request is :report(_, _) {
+    @job is some(job) and result == protocol.advice_lines(job.session, catalog)
+  }
+
+  // A result is always taken if there's a session, and the test exists and hasn't been reported.
+  claim if request is :report(name, _) {
+    succeeds
+      == ((old self).has_session()
+        and catalog.tests.has(name)
+        and not (old @worksheet).has_run(name))
+  }
+
+  // A session lasts until it's confirmed or abandoned, and keeps the priors that it opened with.
+  claim if old @job is some(earlier) {
+    if @job is some(job) {
+      job.admission.session == earlier.admission.session
+        and job.session.priors == earlier.session.priors
+    } else {
+      request is :confirm(_) | :abandon(_)
+    }
+  }
+
+  lines = tasks.limit_waits(patience, () => match request {
     :open(model, budget, symptoms) => @open(model, budget, symptoms, catalog)
     :report(name, outcome) => @report(name, outcome, catalog)
     :confirm(fault) => @confirm(fault, catalog)
@@ -38,6 +90,9 @@ pub fn Technician.answer(edit self, request: Request, catalog: Catalog) -> Text 
       Refusal.unavailable
     }
   }
+
+  @worksheet = proof_only(@worksheet.with_request(request))
+  lines
 }
 
 fn Technician.open(

@@ -8,7 +8,7 @@ pub type Outcome = passed | failed
 
 pub type Session {
   pub readonly priors: List<Prior>,
-  findings: List<Finding>,
+  pub readonly findings: List<Finding>,
   pub readonly budget: Budget,
   pub readonly tests_run: Map<Name, Cost> = Map(),
 } where not priors.is_empty()
@@ -21,6 +21,7 @@ pub data AlreadyRun {}
 pub fn Session.new(take priors: List<Prior>, symptoms: [Odds], budget: Budget) -> Session {
   require not priors.is_empty()
   claim result.budget == budget and result.tests_run.is_empty() and result.priors == old priors
+  claim identical(result.findings, symptoms.map(odds => Finding { odds, is_present: true }))
 
   Session { priors, findings: symptoms.map(odds => Finding { odds, is_present: true }), budget }
 }
@@ -37,6 +38,16 @@ pub fn Session.record(edit self, name: Name, run: Test, outcome: Outcome) fails 
   claim if succeeds { @minutes_left() == old @minutes_left() - run.minutes }
   claim @budget == old @budget and @priors == old @priors
   claim if fails { identical(self, old self) }
+
+  // Its outcome is added to the findings, and no other test is taken as run.
+  claim if succeeds {
+    identical(
+      @findings,
+      old @findings + [Finding { odds: run.failure, is_present: outcome is :failed }],
+    )
+  }
+
+  claim every known, _ in @tests_run { known == name or (old @tests_run).has(known) }
 
   if @tests_run.has(name) { fail AlreadyRun {} }
   @tests_run[name] = run.minutes

@@ -1,0 +1,89 @@
+// What a technician has said about the vehicle in hand. It's worked out from their requests alone,
+// and only proofs use it, to tie the advice that's sent to what was typed.
+import ./belief { Finding }
+import ./catalog { Catalog, Odds }
+import ./protocol { Request }
+import ./session { Outcome, Session }
+
+pub spec data Report { name: Text, outcome: Outcome }
+
+pub spec data Worksheet { model: Text, budget: Int, symptoms: List<Text>, reports: List<Report> }
+
+pub spec fn blank() -> Worksheet {
+  Worksheet { model: "", budget: 0, symptoms: [], reports: [] }
+}
+
+// The worksheet once this request has been accepted.
+pub spec fn Worksheet.with_request(self, request: Request) -> Worksheet {
+  match request {
+    :open(model, budget, symptoms) => Worksheet {
+      model,
+      budget,
+      symptoms: symptoms.keys(),
+      reports: [],
+    }
+    :report(name, outcome) => Worksheet { ..self, reports: @reports + [Report { name, outcome }] }
+    :confirm(_) | :abandon(_) | :priors(_) | :catalog | :quit => self
+  }
+}
+
+pub spec fn Worksheet.has_run(self, name: Str) -> Bool {
+  @reports.any(report => report.name == name)
+}
+
+pub spec fn Worksheet.minutes_spent(self, catalog: Catalog) -> Int {
+  @reports.sum(report => catalog.tests.get(report.name)?.minutes else 0)
+}
+
+// Whether the session holds all of this, and nothing else.
+pub spec fn Worksheet.is_held_by(self, session: Session, catalog: Catalog) -> Bool {
+  @has_suspects_of(session, catalog)
+    and @has_tests_of(session, catalog)
+    and @has_findings_of(session.findings, catalog)
+}
+
+spec fn Worksheet.has_suspects_of(self, session: Session, catalog: Catalog) -> Bool {
+  catalog.models.get(@model) is some(model)
+    and session.priors.map(prior => prior.fault) == model.faults.keys()
+}
+
+spec fn Worksheet.has_tests_of(self, session: Session, catalog: Catalog) -> Bool {
+  session.budget == @budget
+    and session.tests_run.values().sum() == @minutes_spent(catalog)
+    and every report in @reports { session.tests_run.has(report.name) }
+    and every name, _ in session.tests_run { @has_run(name) }
+}
+
+spec fn Worksheet.has_findings_of(self, findings: [Finding], catalog: Catalog) -> Bool {
+  findings.size == @symptoms.size + @reports.size
+    and every i, name in @symptoms { is_finding(findings[i], catalog.symptoms.get(name), true) }
+    and every i, report in @reports {
+      is_finding(
+        findings[@symptoms.size + i],
+        catalog.tests.get(report.name)?.failure,
+        report.outcome is :failed,
+      )
+    }
+}
+
+spec fn is_finding(finding: Finding, odds: Odds?, is_present: Bool) -> Bool {
+  odds is some(known) and identical(finding.odds, known) and finding.is_present == is_present
+}
+
+// What a session that holds the worksheet may advise, in the technician's own terms.
+pub proof fn advice_fits(sheet: Worksheet, session: Session, catalog: Catalog) {
+  require sheet.is_held_by(session, catalog)
+
+  // **I'm never told to run a test that I've reported, or one that would go over my budget.**
+  claim if session.suggest(catalog.tests) is some(next) {
+    not sheet.has_run(next.name)
+      and sheet.minutes_spent(catalog) + catalog.tests[next.name].minutes <= sheet.budget
+  }
+
+  claim session.minutes_left() == sheet.budget - sheet.minutes_spent(catalog)
+
+  // **I'm shown each of my model's faults once.**
+  claim if session.ranking() returns ranking {
+    is_permutation(ranking.map(ranked => ranked.fault), catalog.models[sheet.model].faults.keys())
+  }
+}
