@@ -36,6 +36,26 @@ pub table Refusal | advice: Str {
 }
 
 pub fn parse(line: [u8]) -> Request fails Refusal {
+  spec typed = line.utf8_lossy().word_list()
+
+  // A line is a confirmation exactly if it says so, and likewise a result.
+  claim (succeeds and result is :confirm(_)) == (typed is ["confirm", _])
+  claim (succeeds and result is :report(_, _)) == (typed is ["result", _, "pass" | "fail"])
+
+  // A request has the words that were typed.
+  claim if succeeds and result is :confirm(fault) { fault == typed[1] }
+  claim if succeeds and result is :report(name, outcome) {
+    name == typed[1] and (outcome is :failed) == (typed[2] == "fail")
+  }
+
+  claim if succeeds and result is :open(model, budget, symptoms) {
+    typed is ["open", _, _, ..]
+      and model == typed[1]
+      and parsed_int(typed[2]) == budget
+      and every word in typed[3..] { symptoms.has(word) }
+      and every symptom in symptoms { typed[3..].has(symptom) }
+  }
+
   text = line.utf8_lossy()
   words = text.words().list()
   match words {
@@ -77,6 +97,15 @@ pub fn ranking_lines(ranking: [Ranked]) -> Text {
 }
 
 pub fn advice_lines(session: Session, catalog: Catalog) -> Text {
+  // The advice names the test that the session chose, and ends with the session's ranking.
+  claim match session.suggest(catalog.tests) {
+    some(best) =>
+      result.starts_with("left {session.minutes_left()}\nnext {best.name} {best.minutes} ")
+    none => result.starts_with("left {session.minutes_left()}\ndone\n")
+  }
+
+  claim result.ends_with(ranking_lines(session.ranking()))
+
   next = match session.suggest(catalog.tests) {
     some(best) => "next {best.name} {best.minutes} {(F64(best.gain) / 1e6).to_fixed(6)}"
     none => "done"

@@ -18,6 +18,8 @@ pub const options: listener.Options = listener.Options {
 }
 
 pub fn handle_connection(edit connection: listener.Connection, catalog: Catalog) {
+  claim never uses listener.Connection.send except [serve_request]
+
   var technician = Technician()
   loop {
     is_in_session = technician.has_session()
@@ -30,24 +32,65 @@ pub fn handle_connection(edit connection: listener.Connection, catalog: Catalog)
     connection.evict_when_full = if is_in_session { :never } else { :any_idle }
     connection.mark_idle()  // A shutdown doesn't wait for a connection that is between requests.
 
-    request = read_request(edit connection) catch Refusal(refusal) {
-      connection.send(protocol.error_line(refusal))
-
-      // The client may be speaking some other protocol. But a typo mustn't cost it a session.
-      if refusal is :bad_arguments or is_in_session { continue }
-      return
-    }
-
-    reply = (technician.answer(request, catalog) + "ok\n") catch refusal {
-      protocol.error_line(refusal)
-    }
-
-    connection.send(reply)
-    if request is :quit { return }
+    if serve_request(edit connection, edit technician, catalog) is :close { return }
   }
 }
 
+type Next = carry_on | close
+
+fn serve_request(
+  edit connection: listener.Connection,
+  edit technician: Technician,
+  catalog: Catalog,
+) -> Next {
+  proved require technician.is_up_to_date(catalog)
+
+  // **A request that's read is carried out exactly once, as it was read.**
+  claim read_request.calls.size <= 1 and Technician.answer.calls.size <= 1
+  claim before Technician.answer(asked, request, _) {
+    identical(asked, old technician)
+      and last read_request returned read
+      and identical(read, request)
+  }
+
+  claim after read_request(_) returned _ { Technician.answer called }
+
+  // **What's sent is its answer, or else an error line.**
+  claim before listener.Connection.send(_, bytes) {
+    if Technician.answer returned _ {
+      last Technician.answer returned lines and bytes == lines + "ok\n"
+    } else {
+      any refusal: Refusal { bytes == protocol.error_line(refusal) }
+    }
+  }
+
+  claim if succeeds { listener.Connection.send.calls.size == 1 }
+
+  request = read_request(edit connection) catch Refusal(refusal) {
+    connection.send(protocol.error_line(refusal))
+
+    // The client may be speaking some other protocol. But a typo mustn't cost it a session.
+    return if refusal is :bad_arguments or technician.has_session() { :carry_on } else { :close }
+  }
+
+  reply = (technician.answer(request, catalog) + "ok\n") catch refusal {
+    protocol.error_line(refusal)
+  }
+
+  connection.send(reply)
+  if request is :quit { :close } else { :carry_on }
+}
+
 fn read_request(edit connection: listener.Connection) -> Request {
+  // The request is what the next line says, and only blank lines are passed over.
+  claim if succeeds {
+    last listener.Connection.read_line returned line and identical(protocol.parse(line), result)
+  }
+
+  claim before listener.Connection.read_line(_, _) {
+    every listener.Connection.read_line(_, _) returned line { line.trim().is_empty() }
+  }
+
   loop {
     line = connection.read_line(max_line_size) catch :too_long {
       connection.skip_line()
