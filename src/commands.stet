@@ -13,7 +13,7 @@ import ./worksheet { Worksheet }
 // How long a request waits for a stalled disk before the technician is told about it.
 const patience = 20s
 
-type Job { admission: Admission, model: Text, session: Session }
+type Job { admission: Admission, session: Session }
 
 // The technician on one connection. The job is kept here alone, so it ends with the connection.
 pub type Technician {
@@ -30,7 +30,7 @@ pub fn Technician.new() -> Technician {
 // Whether the open session, if there is one, holds just what this technician has said.
 pub spec fn Technician.is_up_to_date(self, catalog: Catalog) -> Bool {
   if @job is some(job) {
-    job.model == @worksheet.model and @worksheet.is_held_by(job.session, catalog)
+    job.admission.model == @worksheet.model and @worksheet.is_held_by(job.session, catalog)
   }
 }
 
@@ -74,6 +74,39 @@ pub fn Technician.answer(edit self, request: Request, catalog: Catalog) -> Text 
     }
   }
 
+  // **Only `confirm` asks the keeper to count a repair,** once, for this technician's own session
+  // and with the fault that was typed, which is one of the model's.
+  spec own = (old @job)?.admission.session
+  claim before keeper.call(asked) {
+    if asked is :confirm(session, fault) {
+      request == :confirm(fault) and own == session and (old @worksheet).may_have(fault, catalog)
+    }
+  }
+
+  claim keeper.confirm.calls.size <= 1
+
+  // Every such request is passed on, and its reply names the repair that the keeper counted.
+  claim if request is :confirm(fault)
+      and own is not none
+      and (old @worksheet).may_have(fault, catalog) {
+    keeper.confirm called
+  }
+
+  claim if succeeds and request is :confirm(_) {
+    not @has_session()
+      and last keeper.confirm returned some(repair)
+      and result == "confirmed {repair.model} {repair.fault}\n"
+  }
+
+  // `abandon` has the keeper close the session that it names, or else the technician's own.
+  claim if succeeds and request is :abandon(named) {
+    any keeper.abandon(session) returned repair {
+      session == (named else own)
+        and result == protocol.ending_line(repair)
+        and @job?.admission.session != session
+    }
+  }
+
   lines = tasks.limit_waits(patience, () => match request {
     :open(model, budget, symptoms) => @open(model, budget, symptoms, catalog)
     :report(name, outcome) => @report(name, outcome, catalog)
@@ -107,7 +140,7 @@ fn Technician.open(
   session = Session(priors(find_model(model, catalog), repair_counts(model, catalog)), odds, budget)
   admission = keeper.admit(model)
   lines = "session {admission.session}\n{protocol.advice_lines(session, catalog)}"
-  @job = Job { admission, model, session }
+  @job = Job { admission, session }
   lines
 }
 
@@ -120,7 +153,7 @@ fn Technician.report(edit self, name: Str, outcome: Outcome, catalog: Catalog) -
 
 fn Technician.confirm(edit self, fault: Str, catalog: Catalog) -> Text {
   job = @job else fail Refusal.no_session
-  if not find_model(job.model, catalog).faults.has(fault) { fail Refusal.unknown_fault }
+  if not find_model(job.admission.model, catalog).faults.has(fault) { fail Refusal.unknown_fault }
   repair = keeper.confirm(job.admission, fault)
   @end_job()
   if repair is none { fail Refusal.abandoned }

@@ -16,6 +16,13 @@ type Request =
   | abandon(session: Uuid)
   | release(session: Uuid)
 
+spec fn Request.session(self) -> Uuid? {
+  match self {
+    :counts(_) => none
+    :admit(id, _) | :confirm(id, _) | :abandon(id) | :release(id) => id
+  }
+}
+
 // `ended` has the repair that counts for the session, or none if it was abandoned.
 type Reply = counts(List<Int>) | done | ended(Repair?) | failed(error.Error)
 
@@ -28,7 +35,15 @@ type Keeper { open_models: Map<Uuid, Text> = Map() }
 // Runs until it's canceled.
 pub fn run() {
   var keeper = Keeper {}
-  mailbox.serve(Inbox, request => keeper.handle(request) catch e { :failed(e) })
+  mailbox.serve(Inbox, request => {
+    claim Keeper.handle.calls.size == 1
+    claim before Keeper.handle(_, handled) { handled == old request }
+    claim if result is not :failed(_) {
+      last Keeper.handle returned reply and identical(reply, result)
+    }
+
+    keeper.handle(request) catch e { :failed(e) }
+  })
 }
 
 fn Keeper.handle(edit self, request: Request) -> Reply {
@@ -45,6 +60,16 @@ fn Keeper.handle(edit self, request: Request) -> Reply {
   claim if request is :abandon(session) | :release(session) { not @open_models.has(session) }
   claim every session, _ in @open_models {
     (old @open_models).has(session) or (request is :admit(admitted, _) and admitted == session)
+  }
+
+  // A session is open for the model that it was admitted with, until a request of its own ends it.
+  claim if request is :admit(session, model) { @open_models.get(session) == model }
+  claim every session, model in old @open_models {
+    request.session() == session or @open_models.get(session) == model
+  }
+
+  claim if request is :confirm(session, _) {
+    @open_models.get(session) == if succeeds { none } else { (old @open_models).get(session) }
   }
 
   // An open session's confirmation is answered only once it's saved, and with what was saved.
@@ -82,11 +107,19 @@ fn Keeper.confirm(edit self, session: Uuid, fault: Str) -> Repair? {
 // ## Calls from the connections
 
 // Keeps a session open. However its connection ends, dropping this ends the session too.
-pub unique type Admission { pub readonly session: Uuid } cleanup release(session)
+pub unique type Admission { pub readonly session: Uuid, pub readonly model: Text }
+  cleanup release(session)
 
 pub fn admit(model: Str) -> Admission {
+  // The keeper has been told of this session and this model.
+  claim if succeeds {
+    result.model == model and any call(request) returned _ {
+      request is :admit(id, named) and id == result.session and named == model
+    }
+  }
+
   // This comes first, since the keeper may act on a call that then fails.
-  admission = Admission { session: uuid.v4(Random.bytes(16)) }
+  admission = Admission { session: uuid.v4(Random.bytes(16)), model }
   _ = call(:admit(admission.session, model)) catch cause {
     if cause.had_no_effect() { admission.discard() }
     fail cause
@@ -101,11 +134,20 @@ pub fn Admission.discard(take self) { @cancel_cleanup() }
 
 // This has no time limit of its own, since the keeper would otherwise remember the session forever.
 fn release(session: Uuid) {
+  claim before mailbox.call<Request, Reply>(_, request, _) { request == :release(session) }
+  claim mailbox.call called
+
   _ = mailbox.call(Inbox, :release(session)) catch _ {}
 }
 
 // Returns the repair that counts for the session, or none if the session has been abandoned.
 pub fn confirm(admission: Admission, fault: Str) -> Repair? {
+  claim before call(request) {
+    request is :confirm(id, named) and id == admission.session and named == fault
+  }
+
+  claim if succeeds { last call returned :ended(repair) and repair == result }
+
   :ended(repair) = call(:confirm(admission.session, fault)) else panic("the reply has another kind")
   repair
 }
@@ -113,6 +155,9 @@ pub fn confirm(admission: Admission, fault: Str) -> Repair? {
 // Makes sure that the session can't be confirmed from now on, and returns its repair if it already
 // has been.
 pub fn abandon(session: Uuid) -> Repair? {
+  claim before call(request) { request == :abandon(session) }
+  claim if succeeds { last call returned :ended(repair) and repair == result }
+
   :ended(repair) = call(:abandon(session)) else panic("the reply has another kind")
   repair
 }
@@ -124,6 +169,12 @@ pub fn counts(repairs: [Repair]) -> List<Int> {
 }
 
 fn call(request: Request) -> Reply {
+  claim before mailbox.call<Request, Reply>(_, sent, _) { sent == request }
+  claim mailbox.call.calls.size == 1
+  claim if succeeds {
+    last mailbox.call<Request, Reply> returned reply and identical(reply, result)
+  }
+
   reply = mailbox.call(Inbox, request)
   if reply is :failed(cause) { fail cause }
   reply

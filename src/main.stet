@@ -9,6 +9,7 @@ import server/listener
 import server/mailbox
 import server/state_machine
 import ./catalog { Catalog }
+import ./commands
 import ./keeper { Inbox }
 import ./storage { Saved }
 import ./talk
@@ -16,6 +17,12 @@ import ./talk
 // Nothing is counted except through the keeper, which checks that the session is open.
 claim never uses state_machine.execute except [storage.save]
 claim never uses storage.save except [keeper.Keeper.handle]
+claim never uses keeper.Keeper.handle except [keeper.run]
+
+// Nothing is asked of the keeper except for a technician's request, or to release a session.
+claim never uses mailbox.call except [keeper.call, keeper.release]
+claim never uses keeper.call except [commands.Technician.answer]
+claim never uses commands.Technician.answer except [talk.serve_request]
 
 data Options is cli.Cli {
   listen: net.Address,  // where technicians connect

@@ -31,6 +31,10 @@ pub spec fn Worksheet.has_run(self, name: Str) -> Bool {
   @reports.any(report => report.name == name)
 }
 
+pub spec fn Worksheet.may_have(self, fault: Str, catalog: Catalog) -> Bool {
+  catalog.models.get(@model) is some(model) and model.faults.has(fault)
+}
+
 pub spec fn Worksheet.minutes_spent(self, catalog: Catalog) -> Int {
   @reports.sum(report => catalog.tests.get(report.name)?.minutes else 0)
 }
