@@ -77,6 +77,13 @@ fn Keeper.handle(edit self, request: Request) -> Reply {
     any storage.save(_) returned repair { result is :ended(counted) and counted == repair }
   }
 
+  // Any other ending is answered with what the history has for that session.
+  claim if succeeds and result is :ended(counted) and storage.save never called {
+    any storage.repair_of(session) returned repair {
+      request.session() == session and counted == repair
+    }
+  }
+
   match request {
     :counts(repairs) => :counts(storage.counts(repairs))
     :admit(session, model) => {

@@ -26,6 +26,12 @@ pub fn run(folder: Path, serve: concurrent fn()) {
 }
 
 fn look_up(history: History, query: Query) -> Found {
+  claim match query {
+    :counts(repairs) =>
+      result is :counts(numbers) and numbers == repairs.map(repair => history.count(repair))
+    :repair_of(session) => result is :repair(repair) and repair == history.repair_of(session)
+  }
+
   match query {
     :counts(repairs) => :counts(repairs.map(repair => history.count(repair)))
     :repair_of(session) => :repair(history.repair_of(session))
@@ -34,6 +40,11 @@ fn look_up(history: History, query: Query) -> Found {
 
 // Returns the repair that counts for the session. If this fails, it may still have been saved.
 pub fn save(confirmation: Confirmation) -> Repair {
+  claim before state_machine.execute<History, Confirmation>(_, command) { command == confirmation }
+  claim if succeeds {
+    state_machine.execute<History, Confirmation, Query, Repair> returned result
+  }
+
   state_machine.execute(Saved, confirmation) catch NoRefusal(_) { panic("nothing is refused") }
 }
 
