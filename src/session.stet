@@ -56,11 +56,17 @@ pub fn Session.record(edit self, name: Name, run: Test, outcome: Outcome) fails 
 
 pub fn Session.ranking(self) -> List<Ranked> {
   claim is_permutation(result.map(ranked => ranked.fault), @priors.map(prior => prior.fault))
+  claim result == @belief().ranking()
 
   @belief().ranking()
 }
 
-fn Session.belief(self) -> Belief { Belief(@priors, @findings) }
+fn Session.belief(self) -> Belief {
+  // The claims on the ranking and the suggestion rely on this to weigh every finding.
+  claim result == Belief(@priors, @findings)
+
+  Belief(@priors, @findings)
+}
 
 // Picks the test to run next, and the earliest in the catalog if several are equally good.
 pub fn Session.suggest(self, tests: Map<Name, Test>) -> Suggestion? {
