@@ -37,4 +37,7 @@
 - A line that isn't a command, or is too long, closes the connection unless a session is open.
 - A silent connection is closed after 72 hours if it has a session. Without one, it's closed after 10
   minutes, or sooner if the server is full.
-- A request that needs the saved counts waits 20 seconds for a stalled disk, and then gets an error.
+- A full server with no such connection to close tells a newcomer `error full`. It never closes an
+  open session to make room.
+- A request that needs the saved counts waits 20 seconds in all for a stalled disk, and then gets an
+  error.
