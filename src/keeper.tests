@@ -45,6 +45,7 @@ fn send(connection: Str, line: Str) { _ = write_bytes(connection, "{line}\n", 1s
 type Ending = confirm | abandon | quit | hang_up | hang_up_during_a_stall | silence
 
 test "however a session ends, the keeper forgets it and no other" with scenarios {
+  set_time_limit(120s)
   ending = each(Ending.all)
   scenarios.run(main, () => {
     send("ann", "open van 60")
