@@ -2,7 +2,7 @@
 import tasks
 import server/scenarios {
   checkpoint, close, kill, power_loss, run_command, send_sigterm, set_disk_fault, start, wait,
-  write_bytes, write_file,
+  write_bytes, write_bytes_until, write_file,
 }
 import ./plain_shop { Check, Fault, Model, Repair, Report, Symptom, Visit }
 
@@ -743,5 +743,36 @@ test "opening a session waits 20 seconds in all, even if the disk stalls partway
     wait(1m)
     expect refusal("ann", "confirm pump") == "no_session"
     expect send("ann", "open van 60").last() == "ok"
+  })
+}
+
+// ## Requests that are sent without waiting for the last reply
+
+test "a reply doesn't wait for the requests that were sent after it" with scenarios {
+  with_server(() => {
+    for name in ["ann", "bo"] { _ = open_van(name) }
+    set_disk_fault(:slow(25s))
+    _ = send("bo", "confirm pump")
+
+    (advice, seconds) = send_after(0s, "ann", "result volts pass\npriors van\npriors van")
+    expect seconds == 0 and advice.starts_with("left 55\n") and advice.ends_with("ok\n")
+    expect write_bytes("ann", "", 21s).bytes().starts_with("error unavailable")
+  })
+}
+
+test "a technician who sends repairs in a batch can settle each one after a crash" with scenarios {
+  with_server(() => {
+    set_disk_fault(:slow(10s))
+    batch = "open van 60\nconfirm pump\nopen van 60\nconfirm starter\n"
+    received = write_bytes_until("ann", batch, 15s, _ => false).bytes().utf8_lossy()
+    kill()
+    set_disk_fault(:ok)
+    start([])
+
+    expect learned("van") == ["repairs starter 1", "repairs pump 1"]
+    ids = received.lines().filter_map(line => line.strip_prefix("session "))
+    expect ids.map(id => send("office", "abandon {id}")[0])
+      == ["confirmed van pump", "confirmed van starter"]
+    expect received.lines().has("confirmed van pump")
   })
 }
