@@ -66,6 +66,11 @@ fn serve_request(
 
   claim if succeeds { listener.Connection.send.calls.size == 1 }
 
+  // **The reply has left the server before the next request is read,** which may wait or count.
+  claim if succeeds {
+    after listener.Connection.send(_, _) returned _ { listener.Connection.flush returned _ }
+  }
+
   request = read_request(edit connection) catch Refusal(refusal) {
     connection.send(protocol.error_line(refusal))
 
