@@ -25,6 +25,8 @@
 - Of equally good tests, the earliest in the catalog is suggested. Gains are rounded to a millionth
   of a bit, and a test whose gain is 0 is never suggested.
 - Any of the model's faults may be confirmed at any time, whatever its rank.
+- Requests may be sent without waiting for replies. They're carried out in order, and each reply is
+  sent before the next request is begun.
 - A `confirm` line that arrived whole may count even if its connection drops before the reply.
 - If a session is confirmed again after `error in_doubt`, the first repair that was saved stands, and
   the reply names it.

@@ -72,7 +72,7 @@ fn serve_request(
   }
 
   request = read_request(edit connection) catch Refusal(refusal) {
-    connection.send(protocol.error_line(refusal))
+    send_now(edit connection, protocol.error_line(refusal))
 
     // The client may be speaking some other protocol. But a typo mustn't cost it a session.
     return if refusal is :bad_arguments or technician.has_session() { :carry_on } else { :close }
@@ -82,8 +82,14 @@ fn serve_request(
     protocol.error_line(refusal)
   }
 
-  connection.send(reply)
+  send_now(edit connection, reply)
   if request is :quit { :close } else { :carry_on }
+}
+
+// By itself, `send` holds a reply back if more requests have already arrived.
+fn send_now(edit connection: listener.Connection, reply: Str) {
+  connection.send(reply)
+  connection.flush()
 }
 
 fn read_request(edit connection: listener.Connection) -> Request {
