@@ -8,8 +8,11 @@ import tasks
 
 const catalog: [u8] = embed "../src/small_catalog.json"
 
-// NOTES.md's 20 seconds, and some more for a busy machine.
-const longest_wait = 25s
+const patience = 20s  // NOTES.md's limit on waiting for the disk
+const slack = 5s      // for a busy machine
+
+// The log treats a sync differently once it has taken 30 seconds, so the stall lasts longer.
+const stall_time = 33s
 
 fn start_server(port: net.Port) -> exec.Child {
   program = Env.get("PROGRAM") else panic("PROGRAM isn't set")
@@ -44,9 +47,9 @@ fn stall(server: exec.Child, calls: Str) -> exec.Child? {
   if greeting.contains("attached") { tracer } else { none }
 }
 
-fn expect_reply(client: net.Conn, line: Str, beginning: Str) {
+fn expect_reply(client: net.Conn, line: Str, beginning: Str, wait: Duration = 0s) {
   client.add("{line}\n".bytes)
-  reply = tasks.limit_waits(longest_wait, () => client.next()) catch _ {
+  reply = tasks.limit_waits(wait + slack, () => client.next()) catch _ {
     panic("a request got no reply in time")
   }
 
@@ -58,20 +61,50 @@ fn skip() {
   io.save("{file}", "strace can't be used here")
 }
 
+fn open_session(port: net.Port) -> net.Conn {
+  client = net.connect("127.0.0.1", port)
+  expect_reply(client, "open van 60", "session ", patience)
+  client
+}
+
+// Each kind of request, whether it's sent in a session, and the reply that it gets during a stall.
+table Trial | is_in_session: Bool | line: Str          | reply: Str          | wait: Duration {
+  open      | false               | "open van 60"      | "error unavailable" | patience
+  priors    | false               | "priors van"       | "error unavailable" | patience
+  confirm   | true                | "confirm starter"  | "error unavailable" | patience
+  abandon   | true                | "abandon"          | "error unavailable" | patience
+  report    | true                | "result draw pass" | "left 50"           | 0s
+  catalog   | false               | "catalog"          | "model van"         | 0s
+  quit      | true                | "quit"             | "ok"                | 0s
+}
+
+fn try_stall(port: net.Port, calls: Str) {
+  server = start_server(port)
+  saver = open_session(port)
+
+  // Each request is sent both early and late in the stall, by a technician of its own.
+  trials = Trial.all.flat_map(trial => [(trial, 2s), (trial, stall_time - trial.wait)])
+  clients = trials.map(((trial, _)) => {
+    if trial.is_in_session { open_session(port) } else { net.connect("127.0.0.1", port) }
+  })
+
+  tracer = stall(server, calls) else return skip()
+  _ = tasks.all(
+    () => expect_reply(saver, "confirm pump", "error in_doubt", patience),
+    () => tasks.map_index(trials.size, i => {
+      (trial, pause) = trials[i]
+      _ = tasks.sleep(pause)
+      expect_reply(clients[i], trial.line, trial.reply, trial.wait)
+    }),
+  )
+
+  _ = exec.stop(tracer, :term, 10s)
+  expect_reply(saver, "confirm pump", "confirmed van pump\n", patience)
+  if exec.stop(server, :term, 10s) is not :exited(0) { panic("the server didn't stop cleanly") }
+}
+
 fn main() {
   port = settings.port("PORT") else panic("PORT isn't set")
   io.save("catalog.json", catalog)
-  server = start_server(port)
-  client = net.connect("127.0.0.1", port)
-  expect_reply(client, "open van 60", "session ")
-
-  tracer = stall(server, "fsync,fdatasync") else return skip()
-
-  // The log treats a sync differently once it has taken 30 seconds.
-  expect_reply(client, "confirm pump", "error in_doubt")
-  expect_reply(client, "priors van", "error unavailable")
-
-  _ = exec.stop(tracer, :term, 10s)
-  expect_reply(client, "confirm pump", "confirmed van pump\n")
-  if exec.stop(server, :term, 10s) is not :exited(0) { panic("the server didn't stop cleanly") }
+  _ = tasks.all(() => try_stall(port, "fsync,fdatasync"), () => try_stall(port + 1, "pwrite64"))
 }
