@@ -26,7 +26,7 @@ spec fn Request.session(self) -> Uuid? {
 // `ended` has the repair that counts for the session, or none if it was abandoned.
 type Reply = counts(List<Int>) | done | ended(Repair?) | failed(error.Error)
 
-pub shared port Inbox = mailbox.Mailbox<Request, Reply>
+pub locked port Inbox = mailbox.Mailbox<Request, Reply>
 
 // ## The keeper's own task
 

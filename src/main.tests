@@ -1,8 +1,8 @@
 // These tests run the real main on a simulated network, disk and clock.
 import tasks
 import server/scenarios {
-  checkpoint, close, kill, power_loss, run_command, send_sigterm, set_disk_fault, start, wait,
-  write_bytes, write_bytes_until, write_file,
+  checkpoint, close, kill, power_loss, run_command, send_sigterm, set_disk_fault, start,
+  start_build, wait, write_bytes, write_bytes_until, write_file,
 }
 import ./plain_shop { Check, Fault, Model, Repair, Report, Symptom, Visit }
 
@@ -79,6 +79,20 @@ test "a shutdown doesn't wait for an idle client" with scenarios {
     send_sigterm()
     expect since.exit_codes() == [0]
     expect checkpoint().at - since.at < 1000
+  })
+}
+
+test "a shutdown on a slow disk leaves data that a new build can start on" with scenarios {
+  with_server(() => {
+    _ = send("ann", "open van 60\nconfirm pump")
+    set_disk_fault(:slow(2s))
+    since = checkpoint()
+    send_sigterm()
+    expect since.exit_codes() == [0]
+
+    set_disk_fault(:ok)
+    start_build(1, [])
+    expect learned("van") == ["repairs pump 1"]
   })
 }
 

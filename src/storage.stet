@@ -1,6 +1,8 @@
 // Keeps the History on disk, as a log of confirmations. Each call returns once what it reports is
 // saved.
+import cores
 import uuid { Uuid }
+import server/config
 import server/state_machine
 import ./history { Confirmation, History, Repair }
 
@@ -10,18 +12,25 @@ type Found = counts(List<Int>) | repair(Repair?)
 // The state machine needs a type for refusals, but a confirmation is never refused.
 data NoRefusal {}
 
-pub shared port Saved =
+pub locked port Saved =
   state_machine.Machine<History, Confirmation, Query, Repair, NoRefusal, Found>
 
-// Loads the history from the folder, and keeps it available for as long as `serve` runs.
+// Loads the history from the folder, and keeps it available for as long as `serve` runs. A disk
+// that hangs blocks the thread that's using it, so `serve` gets a thread of its own.
 pub fn run(folder: Path, serve: concurrent fn()) {
+  cores.each(2, _ => {
+    config.run_core_role(dedicated: true, owner: () => keep_history(folder), server: serve)
+  })
+}
+
+fn keep_history(folder: Path) {
   state_machine.run(
     Saved,
     folder,
     History.new,
     execute: (edit history, confirmation) => history.confirm(confirmation),
     look_up: look_up,
-    serve: serve,
+    serve: () => config.run_until_servers_exit(() => {}),
   )
 }
 

@@ -12,7 +12,7 @@ const idle_timeout_in_session = 72h
 
 pub const options: listener.Options = listener.Options {
   idle_timeout: 10m,
-  shutdown_timeout: 4s,
+  drain_timeout: 3400ms,  // A shutdown_timeout would also cut short the history's last snapshot.
   files_per_connection: 0,
   memory_per_connection: 64 << 10,
 }
