@@ -760,6 +760,17 @@ test "opening a session waits 20 seconds in all, even if the disk stalls partway
   })
 }
 
+test "quit closes the connection without waiting for other sessions' saves" with scenarios {
+  with_server(() => {
+    for name in ["first", "last", "ann"] { _ = open_van(name) }
+    set_disk_fault(:slow(18s))
+    for name in ["first", "last"] { _ = send(name, "confirm battery") }
+
+    reply = write_bytes("ann", "quit\n", 1s)
+    expect reply.bytes().utf8_lossy() == "ok\n" and reply.is_closed()
+  })
+}
+
 // ## Requests that are sent without waiting for the last reply
 
 test "a reply doesn't wait for the requests that were sent after it" with scenarios {
