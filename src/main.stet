@@ -19,8 +19,8 @@ claim never uses state_machine.execute except [storage.save]
 claim never uses storage.save except [keeper.Keeper.handle]
 claim never uses keeper.Keeper.handle except [keeper.run]
 
-// Nothing is asked of the keeper except for a technician's request, or to release a session.
-claim never uses mailbox.call except [keeper.call, keeper.release]
+// Nothing waits for the keeper except a technician's request, which has a time limit.
+claim never uses mailbox.call except [keeper.call]
 claim never uses keeper.call except [commands.Technician.answer]
 claim never uses commands.Technician.answer except [talk.serve_request]
 
