@@ -155,7 +155,7 @@ fn Technician.confirm(edit self, fault: Str, catalog: Catalog) -> Text {
   job = @job else fail Refusal.no_session
   if not find_model(job.admission.model, catalog).faults.has(fault) { fail Refusal.unknown_fault }
   repair = keeper.confirm(job.admission, fault)
-  @end_job()
+  @job = none
   if repair is none { fail Refusal.abandoned }
   protocol.ending_line(repair)
 }
@@ -166,13 +166,8 @@ fn Technician.abandon(edit self, named: Uuid?) -> Text {
   own = @job?.admission.session
   session = (named else own) else fail Refusal.no_session
   repair = keeper.abandon(session)
-  if own == session { @end_job() }
+  if own == session { @job = none }
   protocol.ending_line(repair)
-}
-
-// Forgets a session that the keeper has closed.
-fn Technician.end_job(edit self) {
-  if take @job.take() is some(job) { job.admission.discard() }
 }
 
 fn show_priors(name: Str, catalog: Catalog) -> Text {

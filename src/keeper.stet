@@ -14,12 +14,11 @@ type Request =
   | admit(session: Uuid, model: Text)
   | confirm(session: Uuid, fault: Text)
   | abandon(session: Uuid)
-  | release(session: Uuid)
 
 spec fn Request.session(self) -> Uuid? {
   match self {
     :counts(_) => none
-    :admit(id, _) | :confirm(id, _) | :abandon(id) | :release(id) => id
+    :admit(id, _) | :confirm(id, _) | :abandon(id) => id
   }
 }
 
@@ -27,6 +26,17 @@ spec fn Request.session(self) -> Uuid? {
 type Reply = counts(List<Int>) | done | ended(Repair?) | failed(error.Error)
 
 pub locked port Inbox = mailbox.Mailbox<Request, Reply>
+
+// The sessions that their connections have let go of, until the keeper gets to them. They don't go
+// through the Inbox, where a connection would wait behind other sessions' saves.
+locked port Released = ReleasedSessions { add, take_all }
+default Released = ReleasedSessions {}
+
+type ReleasedSessions { sessions: List<Uuid> = [] }
+
+fn ReleasedSessions.add(edit self, session: Uuid) { @sessions.push(session) }
+
+fn ReleasedSessions.take_all(edit self) -> List<Uuid> { replace(edit @sessions, []) }
 
 // ## The keeper's own task
 
@@ -42,8 +52,28 @@ pub fn run() {
       last Keeper.handle returned reply and identical(reply, result)
     }
 
-    keeper.handle(request) catch e { :failed(e) }
+    keeper.take_turn(request)
   })
+}
+
+fn Keeper.take_turn(edit self, request: Request) -> Reply {
+  claim any Released.take_all() returned released { Keeper.forget(_, released) called }
+
+  reply = @handle(request) catch e { :failed(e) }
+
+  // This comes second, since the request may have admitted a session that's already been released.
+  @forget(Released.take_all())
+  reply
+}
+
+fn Keeper.forget(edit self, released: [Uuid]) {
+  // **A session that's been released is no longer open,** and the others are as they were.
+  claim every session: Uuid {
+    @open_models.get(session)
+      == if released.has(session) { none } else { (old @open_models).get(session) }
+  }
+
+  for session in released { @open_models.swap_remove(session) }
 }
 
 fn Keeper.handle(edit self, request: Request) -> Reply {
@@ -55,9 +85,9 @@ fn Keeper.handle(edit self, request: Request) -> Reply {
       and (old @open_models).get(session) == saved.repair.model
   }
 
-  // **A session that's abandoned or dropped is no longer open,** even if the disk fails, and only
-  // admitting a session opens it.
-  claim if request is :abandon(session) | :release(session) { not @open_models.has(session) }
+  // **A session that's abandoned is no longer open,** even if the disk fails, and only admitting a
+  // session opens it.
+  claim if request is :abandon(session) { not @open_models.has(session) }
   claim every session, _ in @open_models {
     (old @open_models).has(session) or (request is :admit(admitted, _) and admitted == session)
   }
@@ -95,10 +125,6 @@ fn Keeper.handle(edit self, request: Request) -> Reply {
       @open_models.swap_remove(session)
       :ended(storage.repair_of(session))
     }
-    :release(session) => {
-      @open_models.swap_remove(session)
-      :done
-    }
   }
 }
 
@@ -115,7 +141,7 @@ fn Keeper.confirm(edit self, session: Uuid, fault: Str) -> Repair? {
 
 // Keeps a session open. However its connection ends, dropping this ends the session too.
 pub unique type Admission { pub readonly session: Uuid, pub readonly model: Text }
-  cleanup release(session)
+  cleanup Released.add(session)
 
 pub fn admit(model: Str) -> Admission {
   // The keeper has been told of this session and this model.
@@ -127,24 +153,8 @@ pub fn admit(model: Str) -> Admission {
 
   // This comes first, since the keeper may act on a call that then fails.
   admission = Admission { session: uuid.v4(Random.bytes(16)), model }
-  _ = call(:admit(admission.session, model)) catch cause {
-    if cause.had_no_effect() { admission.discard() }
-    fail cause
-  }
-
+  _ = call(:admit(admission.session, model))
   admission
-}
-
-// Drops the admission of a session that the keeper is known not to have open. Releasing it would
-// hold up the technician's reply behind other sessions' saves, however long those take.
-pub fn Admission.discard(take self) { @cancel_cleanup() }
-
-// This has no time limit of its own, since the keeper would otherwise remember the session forever.
-fn release(session: Uuid) {
-  claim before mailbox.call<Request, Reply>(_, request, _) { request == :release(session) }
-  claim mailbox.call called
-
-  _ = mailbox.call(Inbox, :release(session)) catch _ {}
 }
 
 // Returns the repair that counts for the session, or none if the session has been abandoned.

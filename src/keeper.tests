@@ -13,7 +13,7 @@ const small_catalog: [u8] = embed "small_catalog.json"
 fn run_and_log() {
   var keeper = Keeper {}
   mailbox.serve(Inbox, request => {
-    reply = keeper.handle(request) catch e { :failed(e) }
+    reply = keeper.take_turn(request)
     Log.line("open sessions: {keeper.open_models.size}")
     reply
   })
@@ -68,6 +68,16 @@ test "however a session ends, the keeper forgets it and no other" with scenarios
     }
 
     wait(1s)
+    send("office", "priors van")  // The keeper forgets released sessions as it serves a request.
     expect open_sessions() == 1
   })
+}
+
+test "a session is forgotten if its caller gave up just as it was admitted"
+    with Saved = state_machine.new() {
+  var keeper = Keeper {}
+  session = Uuid { high: 0, low: 1 }
+  Released.add(session)
+  expect keeper.take_turn(:admit(session, "van")) is :done
+  expect keeper.open_models.is_empty()
 }
