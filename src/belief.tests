@@ -33,6 +33,11 @@ test "a fault comes back after findings that all but ruled it out" {
   expect shown(Belief(priors([1, 1]), against + favoring)) == "f0 0.9900, f1 0.0100"
 }
 
+test "faults that are all but ruled out are still listed likeliest first" {
+  findings = List.filled(8, Finding { odds: odds([("f2", 99)], 1), is_present: true })
+  expect shown(Belief(priors([1, 1000, 10]), findings)) == "f2 1.0000, f1 0.0000, f0 0.0000"
+}
+
 data SampleFault { count: StartingCount, percents: [Percent; 3] }
 type SampleFaults = List<SampleFault> where it.size > 0
 
