@@ -71,6 +71,28 @@ test "the ranking agrees with Bayes' rule in exact integers" (
   }
 }
 
+// With more than this, the plain products below would underflow.
+type Repeats = u8 where it <= 40
+
+test "however strong the findings, no fault is listed above a likelier one" (
+  faults: SampleFaults,
+  repeats: [Repeats; 3],
+) {
+  var findings = List<Finding>(), products = Map<Text, F64>()
+  for i, fault in faults { products["f{i}"] = F64(fault.count) }
+  for which, times in repeats {
+    for _ in 0..times {
+      findings.push(Finding { odds: sample_odds(faults, which), is_present: true })
+      for i, fault in faults { products["f{i}"] *= F64(fault.percents[which]) / 100.0 }
+    }
+  }
+
+  ranking = Belief(priors(faults.map(fault => fault.count)), findings).ranking()
+  for i in 1..ranking.size {
+    expect products[ranking[i].fault] / products[ranking[i - 1].fault] < 1.000_000_01
+  }
+}
+
 test "a test's gain is what the textbook gives" {
   even = Belief(priors([1, 1]), [])
   expect even.expected_gain(odds([("f0", 90)], 10)) == 531_004  // 1 - H(0.1)
