@@ -18,7 +18,8 @@ pub data Prior { fault: Name, count: Int } where count > 0
 // A symptom or a test's failure, and whether the vehicle showed it.
 pub data Finding { odds: Odds, is_present: Bool }
 
-data Suspect { fault: Name, weight: Weight }
+// `remoteness` grows as a fault gets less likely. It orders those whose weights are too small to.
+data Suspect { fault: Name, weight: Weight, remoteness: Int }
 
 pub type Belief { suspects: List<Suspect> } where suspects.any(suspect => suspect.weight > 0)
 
@@ -37,7 +38,12 @@ pub fn Belief.new(priors: [Prior], findings: [Finding]) -> Belief {
 
   top_score = scores.max() else panic("there's at least one fault")
   suspects = List.filled_by(priors.size, i => {
-    Suspect { fault: priors[i].fault, weight: weight_of((scores[i] - top_score).exp()) }
+    gap = top_score - scores[i]
+    Suspect {
+      fault: priors[i].fault,
+      weight: weight_of((-gap).exp()),
+      remoteness: remoteness_of(gap),
+    }
   })
 
   Belief { suspects }
@@ -50,6 +56,11 @@ fn Finding.chance(self, fault: Str) -> F64 {
 
 fn weight_of(ratio: F64) -> Weight {
   (ratio * F64(top_weight)).round().to_int(0, top_weight) else panic("no fault beats the top one")
+}
+
+// It's rounded to billionths, so that the floats' error doesn't reorder equally likely faults.
+fn remoteness_of(score_gap: F64) -> Int {
+  (score_gap * 1e9).round().to_int() else panic("no chance is 0, so every score is finite")
 }
 
 // Lists the faults with the likeliest first, and equals in the catalog's order.
@@ -90,7 +101,7 @@ fn Belief.by_weight(self) -> List<Suspect> {
   claim is_permutation(result, @suspects)
   claim every i in 1..result.size { result[i - 1].weight >= result[i].weight }
 
-  @suspects.sorted_by(suspect => -suspect.weight)
+  @suspects.sorted_by(suspect => (-suspect.weight, suspect.remoteness))
 }
 
 // How much a test with these odds is expected to reduce the uncertainty about the fault. That
