@@ -82,6 +82,19 @@ test "a shutdown doesn't wait for an idle client" with scenarios {
   })
 }
 
+test "a shutdown doesn't wait for a technician whose last line was blank or refused"
+    with scenarios {
+  line = each("", " \t\r", "catalog\n", "hello", "x".repeat(20_000))
+  with_server(() => {
+    _ = open_van("ann")
+    _ = send("ann", line)
+    since = checkpoint()
+    send_sigterm()
+    expect since.exit_codes() == [0] and since.log_lines() == []
+    expect checkpoint().at - since.at < 1000
+  })
+}
+
 test "a shutdown on a slow disk leaves data that a new build can start on" with scenarios {
   with_server(() => {
     _ = send("ann", "open van 60\nconfirm pump")
