@@ -30,7 +30,6 @@ pub fn handle_connection(edit connection: listener.Connection, catalog: Catalog)
     }
 
     connection.evict_when_full = if is_in_session { :never } else { :any_idle }
-    connection.mark_idle()  // A shutdown doesn't wait for a connection that is between requests.
 
     if serve_request(edit connection, edit technician, catalog) is :close { return }
   }
@@ -103,6 +102,7 @@ fn read_request(edit connection: listener.Connection) -> Request {
   }
 
   loop {
+    connection.mark_idle()  // A shutdown doesn't wait for a connection that is between lines.
     line = connection.read_line(max_line_size) catch :too_long {
       connection.skip_line()
       fail Refusal.line_too_long
