@@ -70,6 +70,11 @@ fn serve_request(
     after listener.Connection.send(_, _) returned _ { listener.Connection.flush returned _ }
   }
 
+  // Only `quit` closes a connection that has a session.
+  claim if succeeds and result is :close and (old technician).has_session() {
+    last read_request returned :quit
+  }
+
   request = read_request(edit connection) catch Refusal(refusal) {
     send_now(edit connection, protocol.error_line(refusal))
 
