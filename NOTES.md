@@ -7,6 +7,14 @@
 - **Where do the faults, the tests and their odds come from?** The spec doesn't say, so the shop
   writes them in a catalog file. Only the counts of faults are learned.
 - **Who sets the time budget?** The technician does, when opening the session.
+- **Should `abandon ID` refuse an id that was never issued?** It answers `abandoned`. So a
+  technician who mistypes the id of a session that counted will enter the repair again, and it
+  counts twice. A check digit in the ids would catch that, but would change their form.
+- **Should there be a sign-in, or a limit for each machine?** There's neither. Anyone who can
+  connect can add any number of counts, which nothing takes back. They can also fill the server with
+  sessions for 72 hours, or fill its memory if the catalog is very large.
+- **Should the advice stop once one fault is nearly certain?** It goes on while any test that fits
+  has a millionth of a bit to give, so a long test may be suggested for a fault that's at 0.9999.
 
 ## Rules that must always hold
 1. I'm never told to run a test that I've already run in this session.
@@ -42,4 +50,4 @@
 - A full server with no such connection to close tells a newcomer `error full`. It never closes an
   open session to make room.
 - A request that needs the saved counts waits 20 seconds in all for a stalled disk, and then gets an
-  error.
+  error. `result`, `catalog` and `quit` never wait for the disk.
