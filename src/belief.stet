@@ -18,7 +18,7 @@ pub data Prior { fault: Name, count: Int } where count > 0
 // A symptom or a test's failure, and whether the vehicle showed it.
 pub data Finding { odds: Odds, is_present: Bool }
 
-// `remoteness` grows as a fault gets less likely. It orders those whose weights are too small to.
+// `remoteness` grows as a fault gets less likely. It orders faults whose weights round to the same.
 data Suspect { fault: Name, weight: Weight, remoteness: Int }
 
 pub type Belief { suspects: List<Suspect> } where suspects.any(suspect => suspect.weight > 0)
