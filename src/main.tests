@@ -428,10 +428,13 @@ test "counts last through a shutdown, a crash and a power cut" with scenarios {
 
 // ## Reconnecting
 
-// Opens a session on a van, and returns its id.
-fn open_van(connection: Str) -> Text {
-  send(connection, "open van 60")[0].strip_prefix("session ") else panic("no session was opened")
+// Opens a session, and returns its id.
+fn open_session(connection: Str, arguments: Str) -> Text {
+  reply = send(connection, "open {arguments}")
+  reply[0].strip_prefix("session ") else panic("no session was opened")
 }
+
+fn open_van(connection: Str) -> Text { open_session(connection, "van 60") }
 
 test "a technician who missed the reply can learn that the repair counted" with scenarios {
   with_server(() => {
@@ -478,6 +481,26 @@ test "when a confirmation races an abandonment, both are told the same" with sce
       expect confirming == ["confirmed van pump", "ok"] and abandoning == confirming
       expect learned("van") == ["repairs pump 1"]
     }
+  })
+}
+
+// ## Mistyped ids
+
+fn with_last_wrong(id: Str) -> Text {
+  "{id[..id.size - 1]}{if id.ends_with("0") { "2" } else { "0" }}"
+}
+
+test "a mistyped id isn't taken for a session that didn't count" with scenarios {
+  with_server(example_catalog, () => {
+    id = open_session("ann", "diesel-van 30 no-crank")
+    confirmed = send("ann", "confirm starter")
+    expect confirmed == ["confirmed diesel-van starter", "ok"]
+    close("ann")
+
+    expect send("ann-again", "abandon {with_last_wrong(id)}")
+      == ["error unknown_session check the id and send it again"]
+    expect send("ann-again", "abandon {id}") == confirmed
+    expect send("ann-again", "abandon {id.upper_ascii()}") == confirmed
   })
 }
 
