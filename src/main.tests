@@ -1,10 +1,12 @@
 // These tests run the real main on a simulated network, disk and clock.
 import tasks
+import uuid { Uuid }
 import server/scenarios {
   checkpoint, close, kill, power_loss, run_command, send_sigterm, set_disk_fault, start,
   start_build, wait, write_bytes, write_bytes_until, write_file,
 }
 import ./plain_shop { Check, Fault, Model, Repair, Report, Symptom, Visit }
+import ./typing
 
 const small_catalog: [u8] = embed "small_catalog.json"
 const example_catalog: [u8] = embed "../example_catalog.json"
@@ -504,6 +506,60 @@ test "a mistyped id isn't taken for a session that didn't count" with scenarios 
   })
 }
 
+// Sends `abandon` with each word, and expects one line that refuses it.
+fn expect_refused(connection: Str, words: [Text]) {
+  for batch in words.chunks(100) {
+    replies = send(connection, batch.map(word => "abandon {word}").join("\n"))
+    expect replies.size == batch.size
+    for i, word in batch {
+      code = if typing.has_form_of_id(word) { "unknown_session" } else { "bad_arguments" }
+      expect replies[i].starts_with("error {code} ")
+    }
+  }
+}
+
+type Fate = open | confirmed | abandoned | dropped
+
+test "every slip in an id is refused and changes nothing, whatever became of its session"
+    with scenarios {
+  fate = each(Fate.all)
+  has_crashed = each(false, true)
+  with_server(example_catalog, () => {
+    id = open_session("ann", "diesel-van 30 no-crank")
+    confirmed: List<Text> = ["confirmed diesel-van starter", "ok"]
+    match fate {
+      :open => {}
+      :confirmed => expect send("ann", "confirm starter") == confirmed
+      :abandoned => expect send("ann", "abandon") == ["abandoned", "ok"]
+      :dropped => close("ann")
+    }
+
+    if has_crashed {
+      kill()
+      close("ann")
+      start([])
+    }
+
+    for name in ["ann", "bo"] { expect_refused(name, typing.slips(id) + ["hello"]) }
+
+    is_open = fate is :open and not has_crashed
+    if is_open { expect send("ann", "confirm starter") == confirmed }
+    if is_open or fate is :confirmed {
+      expect send("bo", "abandon {id}") == confirmed
+      expect learned("diesel-van") == ["repairs starter 1"]
+    } else {
+      expect send("bo", "abandon {id}") == ["abandoned", "ok"]
+      expect learned("diesel-van") == []
+    }
+  })
+}
+
+test "an id that was never issued is refused" (made_up: List<Uuid>) with scenarios {
+  with_server(() => {
+    expect_refused("ann", (made_up + [uuid.nil, uuid.max_value]).map(id => "{id}"))
+  })
+}
+
 // ## Against a plain model
 
 // These are at and beside the tests' minutes and their sums.
@@ -521,6 +577,7 @@ type Action =
   | confirm(Fault)
   | abandon
   | abandon_the_other  // names the other bay's latest session, which may have ended
+  | mistype(owner: Bay, slip: u16)
   | hang_up
   | power_cut
 
@@ -606,6 +663,10 @@ fn Shop.act(edit self, bay: Bay, action: Action) {
       edit other = @bays[1 - Int(bay)]
       other.is_abandoned = true
       expect send(bay.name, "abandon {other.id}") == ending_reply(other.repair)
+    }
+    :mistype(owner, slip) => {
+      slips = typing.slips(@bays[Int(owner)].id)
+      expect_refused(bay.name, [slips[slip % slips.size]])
     }
     :hang_up => {
       _ = write_bytes(bay.name, "confirm battery", 1s)  // The line never ends.
