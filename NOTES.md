@@ -7,9 +7,6 @@
 - **Where do the faults, the tests and their odds come from?** The spec doesn't say, so the shop
   writes them in a catalog file. Only the counts of faults are learned.
 - **Who sets the time budget?** The technician does, when opening the session.
-- **Should `abandon ID` refuse an id that was never issued?** It answers `abandoned`. So a
-  technician who mistypes the id of a session that counted will enter the repair again, and it
-  counts twice. A check digit in the ids would catch that, but would change their form.
 - **Should there be a sign-in, or a limit for each machine?** There's neither. Anyone who can
   connect can add any number of counts, which nothing takes back. They can also fill the server with
   sessions for 72 hours, or fill its memory if the catalog is very large.
@@ -24,6 +21,9 @@
    lose it.
 5. A session that I abandon, or whose connection drops, never counts, even if I reconnect.
 6. The probabilities that I'm shown for a model's faults add up to one.
+7. A slip of one character in a session's id, or a swap of two neighbors, is never answered
+   `abandoned`, and never ends a session.
+8. When I type the id that I was given, I'm told truly whether its repair counted.
 
 ## Other rules
 - A session keeps the priors that it opened with. Repairs that others confirm affect later sessions.
@@ -38,9 +38,8 @@
 - A `confirm` line that arrived whole may count even if its connection drops before the reply.
 - If a session is confirmed again after `error in_doubt`, the first repair that was saved stands, and
   the reply names it.
-- `abandon ID` answers `abandoned` for any id that hasn't counted, even one that was never issued. If
-  that session's own connection is still alive, it still gets advice, but `confirm` gets
-  `error abandoned`.
+- If `abandon ID` ends a session whose own connection is still alive, that connection still gets
+  advice, but `confirm` gets `error abandoned`.
 - The catalog is read at startup. Counts are kept by name, so those of a model or fault that's taken
   out are ignored, and come back with it.
 - A budget is 0 to 1,000,000 minutes, and a line is at most 16 KB. Blank lines are ignored.

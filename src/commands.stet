@@ -8,6 +8,7 @@ import ./history { Repair }
 import ./keeper { Admission }
 import ./protocol { Refusal, Request }
 import ./session { Budget, Outcome, Session }
+import ./session_id
 import ./worksheet { Worksheet }
 
 // How long a request waits for a stalled disk before the technician is told about it.
@@ -165,7 +166,12 @@ fn Technician.confirm(edit self, fault: Str, catalog: Catalog) -> Text {
 fn Technician.abandon(edit self, named: Uuid?) -> Text {
   own = @job?.admission.session
   session = (named else own) else fail Refusal.no_session
+  kind = session_id.kind(session)
+  if kind is :invalid { fail Refusal.unknown_session }
   repair = keeper.abandon(session)
+
+  // An older id has no check, so only the history can vouch for it.
+  if kind is :older and repair is none { fail Refusal.unknown_session }
   if own == session { @job = none }
   protocol.ending_line(repair)
 }

@@ -7,6 +7,7 @@ import error
 import uuid { Uuid }
 import server/mailbox
 import ./history { Confirmation, Repair }
+import ./session_id
 import ./storage
 
 type Request =
@@ -152,7 +153,7 @@ pub fn admit(model: Str) -> Admission {
   }
 
   // This comes first, since the keeper may act on a call that then fails.
-  admission = Admission { session: uuid.v4(Random.bytes(16)), model }
+  admission = Admission { session: session_id.new(Random.bytes(16)), model }
   _ = call(:admit(admission.session, model))
   admission
 }

@@ -536,7 +536,7 @@ test "every slip in an id is refused and changes nothing, whatever became of its
 
     if has_crashed {
       kill()
-      close("ann")
+      if fate is not :dropped { close("ann") }
       start([])
     }
 

@@ -26,6 +26,7 @@ pub table Refusal | advice: Str {
   unknown_symptom | "the catalog lists the symptoms"
   unknown_test    | "the catalog lists the tests"
   unknown_fault   | "the ranking lists this model's faults"
+  unknown_session | "check the id and send it again"
   already_run     | "this session has a result for that test"
   no_session      | "open a session first"
   session_open    | "end this session first"
