@@ -560,6 +560,62 @@ test "an id that was never issued is refused" (made_up: List<Uuid>) with scenari
   })
 }
 
+test "a session goes on after its id is mistyped, and ids are still known after a crash"
+    with scenarios {
+  with_server(example_catalog, () => {
+    _ = send("ann", "open diesel-van 30 no-crank\nconfirm starter")
+
+    counted = open_session("bo", "diesel-van 30 no-crank")
+    for name in ["bo", "cy"] { expect_refused(name, [with_last_wrong(counted)]) }
+    expect send("bo", "result battery-load pass")[..2]
+      == ["left 25", "next charging-voltage 5 0.368854"]
+    expect send("bo", "confirm starter") == ["confirmed diesel-van starter", "ok"]
+
+    dropped = open_session("bo", "petrol-hatchback 60 stalls")
+    kill()
+    start([])
+    for _ in 0..2 {
+      expect send("office", "abandon {dropped}") == ["abandoned", "ok"]
+    }
+
+    expect_refused("office", [with_last_wrong(dropped)])
+    expect send("office", "abandon {counted}") == ["confirmed diesel-van starter", "ok"]
+  })
+}
+
+test "a slip in an id is refused without waiting for the disk" with scenarios {
+  with_server(() => {
+    id = open_van("ann")
+    set_disk_fault(:slow(5m))
+    _ = send("ann", "confirm pump")
+    expect_refused("bo", typing.slips(id))
+  })
+}
+
+// A build from before ids had a check saved this. Its one session confirmed a diesel-van's starter.
+const older_data = embed "older_data/"
+const older_id = "0081eee5-c37c-401d-87f2-c5177a6a8e82"
+
+test "an older id that counted is still answered, and a slip in it is refused" with scenarios {
+  scenarios.run(
+    main,
+    settings: ["--listen", "127.0.0.1:8090", "--catalog", "catalog.json"],
+    files: [
+      ("catalog.json", example_catalog),
+      ("data/state_machine.0", older_data[0].1),
+      ("data/state_machine.1", older_data[1].1),
+    ],
+    () => {
+      expect_refused("ann", typing.slips(older_id))
+      for id in [older_id, older_id.upper_ascii()] {
+        expect send("ann", "abandon {id}") == ["confirmed diesel-van starter", "ok"]
+      }
+
+      expect learned("diesel-van") == ["repairs starter 1"]
+    },
+  )
+}
+
 // ## Against a plain model
 
 // These are at and beside the tests' minutes and their sums.

@@ -1,0 +1,51 @@
+
+
+
+
+
+
+
+
+
+
+
+
+
+
+
+
+
+
+
+
+
+
+
+
+
+
+
+
+
+
+
+
+
+
+
+
+
+
+
+
+
+
+
+
+
+
+1045749875 #2 142
+
+3642096793 0 RÇÊ"®èÇxL—÷GstarterJdiesel-vanb@|√ÂÓÅÇéjz≈Úá
+
+2184213496 1 
