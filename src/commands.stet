@@ -108,6 +108,25 @@ pub fn Technician.answer(edit self, request: Request, catalog: Catalog) -> Text 
     }
   }
 
+  // **An invalid id is refused, and changes nothing.**
+  claim if request is :abandon(some(id)) and session_id.kind(id) is :invalid {
+    fails :unknown_session and keeper.call never called and identical(self, old self)
+  }
+
+  // Only an id that passes its check is answered `abandoned`, and it's never refused as unknown.
+  claim if request is :abandon(some(id)) {
+    if session_id.kind(id) is :checked {
+      keeper.abandon called and not fails :unknown_session
+    } else if succeeds {
+      last keeper.abandon returned some(_)
+    }
+  }
+
+  // Every id that's issued passes its check.
+  claim if succeeds and request is :open(_, _, _) {
+    @job is some(job) and session_id.kind(job.admission.session) is :checked
+  }
+
   lines = tasks.limit_waits(patience, () => match request {
     :open(model, budget, symptoms) => @open(model, budget, symptoms, catalog)
     :report(name, outcome) => @report(name, outcome, catalog)

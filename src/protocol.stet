@@ -49,6 +49,14 @@ pub fn parse(line: [u8]) -> Request fails Refusal {
     name == typed[1] and (outcome is :failed) == (typed[2] == "fail")
   }
 
+  claim if succeeds and result is :abandon(named) {
+    if named is none {
+      typed is ["abandon"]
+    } else {
+      typed is ["abandon", id] and uuid.parse(id) == named
+    }
+  }
+
   claim if succeeds and result is :open(model, budget, symptoms) {
     typed is ["open", _, _, ..]
       and model == typed[1]

@@ -3,6 +3,8 @@
 //
 // An id's third and fourth groups begin with `c`, and its last eight digits make the whole 128-bit
 // number a multiple of `modulus`. The other 22 digits are random.
+part slips
+
 import uuid { Uuid }
 
 // A prime that fits in eight hex digits. One that's close to a power of two would let some pairs of
@@ -15,6 +17,7 @@ pub type Kind = checked | older | invalid
 
 pub fn new(random: [u8]) -> Uuid {
   require random.size == 16
+  claim kind(result) is :checked
 
   Uuid { high, low } = uuid.from_bytes(random)
   marked = Uuid {
