@@ -152,6 +152,8 @@ pub fn admit(model: Str) -> Admission {
     }
   }
 
+  claim if succeeds { session_id.kind(result.session) is :checked }
+
   // This comes first, since the keeper may act on a call that then fails.
   admission = Admission { session: session_id.new(Random.bytes(16)), model }
   _ = call(:admit(admission.session, model))

@@ -54,7 +54,6 @@ proof fn digits_give_id(word: [u8], id: Uuid) {
   digits_give_bytes(word, 16)
   prove word[..36] == word and uuid.parsed_bytes(word)[..16] == high + low
   big_endian_join(high, low)
-  prove pow256(8) == 1 << 64 by { unfold pow256(8) 9 }
   digits_give_bytes(word, 7)
   digits_give_bytes(word, 9)
   prove low[0] == id.low >> 56 by { unfold big_endian_bytes(id.low, 8) 9 }
