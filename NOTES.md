@@ -1,18 +1,5 @@
 # Notes
 
-## Open questions
-- **May a dropped session be picked up again?** The spec says that it adds no count "even if it
-  reconnects", so a session ends for good with its connection, or with a restart of the server. The
-  technician opens a new one and reports the results again.
-- **Where do the faults, the tests and their odds come from?** The spec doesn't say, so the shop
-  writes them in a catalog file. Only the counts of faults are learned.
-- **Who sets the time budget?** The technician does, when opening the session.
-- **Should there be a sign-in, or a limit for each machine?** There's neither. Anyone who can
-  connect can add any number of counts, which nothing takes back. They can also fill the server with
-  sessions for 72 hours, or fill its memory if the catalog is very large.
-- **Should the advice stop once one fault is nearly certain?** It goes on while any test that fits
-  has a millionth of a bit to give, so a long test may be suggested for a fault that's at 0.9999.
-
 ## Rules that must always hold
 1. I'm never told to run a test that I've already run in this session.
 2. I'm never told to run a test that takes longer than the time I have left.
@@ -23,9 +10,16 @@
 6. The probabilities that I'm shown for a model's faults add up to one.
 7. A slip of one character in a session's id, or a swap of two neighbors, is never answered
    `abandoned`, and never ends a session.
-8. When I type the id that I was given, I'm told truly whether its repair counted.
+8. When I type the id that I was given, I'm told truly whether its repair counted. The one
+   exception is an id from before ids had a check, which is refused if it didn't count.
 
 ## Other rules
+- A dropped session is never picked up again. It ends for good with its connection, or with a
+  restart of the server, and the technician opens a new one and reports the results again.
+- The shop writes the catalog, and only the counts of faults are learned. The technician sets the
+  budget, when opening the session.
+- There's no sign-in, and no limit for each machine.
+- Advice doesn't stop at a fixed probability. It goes on while any test that fits has some gain.
 - A session keeps the priors that it opened with. Repairs that others confirm affect later sessions.
 - A symptom that isn't named tells nothing, and one that's named twice is weighed once.
 - A result is taken for any test in the catalog, suggested or not, but only once. If that test didn't
@@ -40,6 +34,8 @@
   the reply names it.
 - If `abandon ID` ends a session whose own connection is still alive, that connection still gets
   advice, but `confirm` gets `error abandoned`.
+- Refusing a mistyped id leaves the connection open, with or without a session. It waits for the
+  disk only if the id has the older form.
 - The catalog is read at startup. Counts are kept by name, so those of a model or fault that's taken
   out are ignored, and come back with it.
 - A budget is 0 to 1,000,000 minutes, and a line is at most 16 KB. Blank lines are ignored.
