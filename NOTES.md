@@ -12,6 +12,10 @@
    `abandoned`, and never ends a session.
 8. When I type the id that I was given, I'm told truly whether its repair counted. The one
    exception is an id from before ids had a check, which is refused if it didn't count.
+9. Once a repair is accepted as tried, I'm never told to fix that fault again in that session, and
+   it's shown with probability 0.
+10. Of the repairs that I haven't tried, I'm told the one that's likeliest to cure the vehicle per
+    minute.
 
 ## Other rules
 - A dropped session is never picked up again. It ends for good with its connection, or with a
@@ -19,14 +23,19 @@
 - The shop writes the catalog, and only the counts of faults are learned. The technician sets the
   budget, when opening the session.
 - There's no sign-in, and no limit for each machine.
-- Advice doesn't stop at a fixed probability. It goes on while any test that fits has some gain.
+- Advice doesn't stop at a fixed probability. A test is named while any that fits has some gain, even
+  beside `do fix`.
 - A session keeps the priors that it opened with. Repairs that others confirm affect later sessions.
 - A symptom that isn't named tells nothing, and one that's named twice is weighed once.
 - A result is taken for any test in the catalog, suggested or not, but only once. If that test didn't
   fit, `left` goes negative and nothing more is suggested.
 - Of equally good tests, the earliest in the catalog is suggested. Gains are rounded to a millionth
   of a bit, and a test whose gain is 0 is never suggested.
-- Any of the model's faults may be confirmed at any time, whatever its rank.
+- Repairs are compared exactly, so two are equally good only if their probabilities per minute are
+  exactly the same.
+- A `repair_minutes` of `null` misses every fault, so it's a bad catalog.
+- Any of the model's faults may be confirmed at any time, whatever its rank, and even if it was tried.
+- The errors that list the commands name `tried` too, whatever the model.
 - Requests may be sent without waiting for replies. They're carried out in order, and each reply is
   sent before the next request is begun.
 - A `confirm` line that arrived whole may count even if its connection drops before the reply.
@@ -45,4 +54,4 @@
 - A full server with no such connection to close tells a newcomer `error full`. It never closes an
   open session to make room.
 - A request that needs the saved counts waits 20 seconds in all for a stalled disk, and then gets an
-  error. `result`, `catalog` and `quit` never wait for the disk.
+  error. `result`, `tried`, `catalog` and `quit` never wait for the disk.
