@@ -130,6 +130,7 @@ pub fn Technician.answer(edit self, request: Request, catalog: Catalog) -> Text 
   lines = tasks.limit_waits(patience, () => match request {
     :open(model, budget, symptoms) => @open(model, budget, symptoms, catalog)
     :report(name, outcome) => @report(name, outcome, catalog)
+    :tried(fault) => @rule_out(fault, catalog)
     :confirm(fault) => @confirm(fault, catalog)
     :abandon(session) => @abandon(session)
     :priors(model) => show_priors(model, catalog)
@@ -168,6 +169,19 @@ fn Technician.report(edit self, name: Str, outcome: Outcome, catalog: Catalog) -
   edit job = @job else fail Refusal.no_session
   run = catalog.tests.get(name) else fail Refusal.unknown_test
   job.session.record(name, run, outcome) catch _ { fail Refusal.already_run }
+  protocol.advice_lines(job.session, catalog)
+}
+
+fn Technician.rule_out(edit self, fault: Str, catalog: Catalog) -> Text {
+  edit job = @job else fail Refusal.no_session
+  job.session.rule_out(fault) catch reason {
+    fail match reason {
+      :unknown_fault => Refusal.unknown_fault
+      :already_tried => Refusal.already_tried
+      :last_fault => Refusal.last_fault
+    }
+  }
+
   protocol.advice_lines(job.session, catalog)
 }
 

@@ -9,6 +9,7 @@ import ./plain_shop { Check, Fault, Model, Repair, Report, Symptom, Visit }
 import ./typing
 
 const small_catalog: [u8] = embed "small_catalog.json"
+const repair_catalog: [u8] = embed "repair_catalog.json"
 const example_catalog: [u8] = embed "../example_catalog.json"
 
 fn with_server(catalog: [u8] = small_catalog, scenario: fn()) {
@@ -425,6 +426,72 @@ test "counts last through a shutdown, a crash and a power cut" with scenarios {
       start([])
       expect learned("van") == ["repairs pump {round}"]
     }
+  })
+}
+
+// ## Repairs that were tried
+
+test "a repair that was tried leaves the whole probability to the other faults" with scenarios {
+  with_server(repair_catalog, () => {
+    expect send("ann", "open bus 30")[1..] == [
+      "left 30",
+      "next pressure 5 0.000015",
+      "fault pump 1.0000",
+      "fault filter 0.0000",
+      "fault relay 0.0000",
+      "ok",
+    ]
+    expect send("ann", "tried pump") == [
+      "left 30",
+      "next click 4 0.412295",
+      "fault filter 0.7500",
+      "fault relay 0.2500",
+      "fault pump 0.0000",
+      "ok",
+    ]
+    expect send("ann", "abandon") == ["abandoned", "ok"]
+    expect learned("bus") == []
+  })
+}
+
+test "a refused `tried` gives the first reason that applies, and changes nothing" with scenarios {
+  with_server(() => {
+    expect refusal("ann", "tried") == "bad_arguments"
+    expect refusal("ann", "tried wheel") == "no_session"
+    for name in ["ann", "bo"] { _ = send(name, "open van 60\ntried pump\ntried battery") }
+
+    expect refusal("ann", "tried starter now") == "bad_arguments"
+    expect refusal("ann", "tried motor") == "unknown_fault"
+    expect refusal("ann", "tried pump") == "already_tried"
+    expect send("ann", "tried starter")
+      == ["error last_fault no other fault would remain, so the catalog may lack the cause"]
+
+    reply = send("ann", "result draw pass")
+    expect reply[2] == "fault starter 1.0000" and reply == send("bo", "result draw pass")
+  })
+}
+
+test "technicians who try repairs at once affect only their own sessions" with scenarios {
+  with_server(() => {
+    faults = ["battery", "starter", "pump"]
+    opening = send("ann", "open van 60")[1..]
+    for fault in faults { _ = open_van(fault) }
+    replies = simulate(only: [], () => tasks.map(faults, fault => send(fault, "tried {fault}")))
+    for i, fault in faults {
+      expect replies[i].filter(line => line.ends_with(" 0.0000")) == ["fault {fault} 0.0000"]
+    }
+
+    _ = send("pump", "abandon")
+    expect send("pump", "open van 60")[1..] == opening
+  })
+}
+
+test "`tried` doesn't wait for the disk" with scenarios {
+  with_server(() => {
+    for name in ["ann", "bo"] { _ = open_van(name) }
+    set_disk_fault(:slow(5m))
+    _ = send("bo", "confirm pump")
+    expect send("ann", "tried pump").last_items(2) == ["fault pump 0.0000", "ok"]
   })
 }
 

@@ -9,6 +9,7 @@ import ./session { Budget, Outcome, Session }
 pub type Request =
   | open(model: Text, budget: Budget, symptoms: Set<Text>)
   | report(name: Text, outcome: Outcome)
+  | tried(fault: Text)
   | confirm(fault: Text)
   | abandon(session: Uuid?)  // none for this connection's own
   | priors(model: Text)
@@ -16,10 +17,10 @@ pub type Request =
   | quit
 
 const usage = "the forms are open MODEL MINUTES [SYMPTOM ...], result TEST pass|fail, "
-  + "confirm FAULT, abandon [SESSION], priors MODEL, catalog and quit"
+  + "tried FAULT, confirm FAULT, abandon [SESSION], priors MODEL, catalog and quit"
 
 pub table Refusal | advice: Str {
-  unknown_command | "the commands are open, result, confirm, abandon, priors, catalog and quit"
+  unknown_command | "the commands are open, result, tried, confirm, abandon, priors, catalog and quit"
   bad_arguments   | usage
   line_too_long   | "that line was ignored"
   unknown_model   | "the catalog lists the models"
@@ -28,6 +29,8 @@ pub table Refusal | advice: Str {
   unknown_fault   | "the ranking lists this model's faults"
   unknown_session | "check the id and send it again"
   already_run     | "this session has a result for that test"
+  already_tried   | "this session has ruled out that fault"
+  last_fault      | "no other fault would remain, so the catalog may lack the cause"
   no_session      | "open a session first"
   session_open    | "end this session first"
   abandoned       | "this session was abandoned, so its repair wasn't counted"
@@ -76,13 +79,14 @@ pub fn parse(line: [u8]) -> Request fails Refusal {
     }
     ["result", name, "pass"] => :report(name, :passed)
     ["result", name, "fail"] => :report(name, :failed)
+    ["tried", fault] => :tried(fault)
     ["confirm", fault] => :confirm(fault)
     ["abandon"] => :abandon(none)
     ["abandon", id] => :abandon(uuid.parse(id) else fail Refusal.bad_arguments)
     ["priors", model] => :priors(model)
     ["catalog"] => :catalog
     ["quit"] => :quit
-    ["open" | "result" | "confirm" | "abandon" | "priors" | "catalog" | "quit", ..] =>
+    ["open" | "result" | "tried" | "confirm" | "abandon" | "priors" | "catalog" | "quit", ..] =>
       fail Refusal.bad_arguments
     else => fail Refusal.unknown_command
   }

@@ -11,16 +11,20 @@ pub type Session {
   pub readonly findings: List<Finding>,
   pub readonly budget: Budget,
   pub readonly tests_run: Map<Name, Cost> = Map(),
+  pub readonly tried: Set<Name> = Set(),  // the faults whose repairs didn't cure the vehicle
 } where not priors.is_empty()
 
 pub data Suggestion { name: Name, minutes: Cost, gain: Gain }
 
 pub data AlreadyRun {}
 
+pub type CannotRuleOut = unknown_fault | already_tried | last_fault
+
 // A symptom that wasn't mentioned tells nothing, since nobody may have looked for it.
 pub fn Session.new(take priors: List<Prior>, symptoms: [Odds], budget: Budget) -> Session {
   require not priors.is_empty()
   claim result.budget == budget and result.tests_run.is_empty() and result.priors == old priors
+  claim result.tried.is_empty()
   claim identical(result.findings, symptoms.map(odds => Finding { odds, is_present: true }))
 
   Session { priors, findings: symptoms.map(odds => Finding { odds, is_present: true }), budget }
@@ -36,7 +40,7 @@ pub fn Session.record(edit self, name: Name, run: Test, outcome: Outcome) fails 
   claim @tests_run.has(name)
   claim every earlier, _ in old @tests_run { @tests_run.has(earlier) }
   claim if succeeds { @minutes_left() == old @minutes_left() - run.minutes }
-  claim @budget == old @budget and @priors == old @priors
+  claim @budget == old @budget and @priors == old @priors and identical(@tried, old @tried)
   claim if fails { identical(self, old self) }
 
   // Its outcome is added to the findings, and no other test is taken as run.
@@ -54,18 +58,33 @@ pub fn Session.record(edit self, name: Name, run: Test, outcome: Outcome) fails 
   @findings.push(Finding { odds: run.failure, is_present: outcome is :failed })
 }
 
+// Takes the news that this fault's repair didn't cure the vehicle.
+pub fn Session.rule_out(edit self, fault: Str) fails CannotRuleOut {
+  ruled_out =
+    @priors.first_where(prior => prior.fault == fault) else fail CannotRuleOut.unknown_fault
+  if @tried.has(fault) { fail CannotRuleOut.already_tried }
+  if @untried().all(prior => prior.fault == fault) { fail CannotRuleOut.last_fault }
+  @tried.add(ruled_out.fault)
+}
+
+// The faults that the vehicle may still have. Leaving the others out before anything is weighed
+// keeps these in proportion, however unlikely they were.
+pub fn Session.untried(self) -> List<Prior> { @priors.filter(prior => not @tried.has(prior.fault)) }
+
+// The faults that were tried come last, in the catalog's order.
 pub fn Session.ranking(self) -> List<Ranked> {
   claim is_permutation(result.map(ranked => ranked.fault), @priors.map(prior => prior.fault))
-  claim result == @belief().ranking()
+  claim result.starts_with(@belief().ranking())
 
-  @belief().ranking()
+  ruled_out = @priors.filter(prior => @tried.has(prior.fault))
+  @belief().ranking() + ruled_out.map(prior => Ranked { fault: prior.fault, probability: 0 })
 }
 
 fn Session.belief(self) -> Belief {
   // The claims on the ranking and the suggestion rely on this to weigh every finding.
-  claim result == Belief(@priors, @findings)
+  claim result == Belief(@untried(), @findings)
 
-  Belief(@priors, @findings)
+  Belief(@untried(), @findings)
 }
 
 // Picks the test to run next, and the earliest in the catalog if several are equally good.

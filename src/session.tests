@@ -78,3 +78,39 @@ test "following the suggestions repeats nothing and stays in budget" (
     expect spent <= budget
   }
 }
+
+fn Session.shown(self) -> Text {
+  @ranking().map(ranked => "{ranked.fault} {ranked.probability}").join(", ")
+}
+
+test "faults that were tried come last, in the catalog's order, and the last can't be tried" {
+  var session = van(60)
+  session.rule_out("pump")
+  expect session.shown() == "battery 0.6667, starter 0.3333, pump 0.0000"
+  session.rule_out("battery")
+  expect session.shown() == "starter 1.0000, battery 0.0000, pump 0.0000"
+
+  expect session.rule_out("motor") fails :unknown_fault
+  expect session.rule_out("pump") fails :already_tried
+  expect session.rule_out("starter") fails :last_fault
+  expect session.shown() == "starter 1.0000, battery 0.0000, pump 0.0000"
+  expect session.next_name() == "none" and session.minutes_left() == 60
+}
+
+test "the faults that remain keep their proportions, however unlikely they were" {
+  sign = Odds { given: Map.of_pairs([("pump", 99)]), otherwise: 1 }
+  var session = Session(van(60).priors, List.filled(500, sign), 60)
+  expect session.shown() == "pump 1.0000, battery 0.0000, starter 0.0000"
+  expect session.next_name() == "none"
+
+  session.rule_out("pump")
+  expect session.shown() == "battery 0.6667, starter 0.3333, pump 0.0000"
+  expect session.next_name() == "volts"
+}
+
+test "a fault that was tried is listed below one that's only shown as 0" {
+  sign = Odds { given: Map.of_pairs([("pump", 1)]), otherwise: 99 }
+  var session = Session(van(60).priors, List.filled(500, sign), 60)
+  session.rule_out("battery")
+  expect session.shown() == "starter 1.0000, pump 0.0000, battery 0.0000"
+}

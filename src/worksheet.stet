@@ -7,10 +7,16 @@ import ./session { Outcome, Session }
 
 pub spec data Report { name: Text, outcome: Outcome }
 
-pub spec data Worksheet { model: Text, budget: Int, symptoms: List<Text>, reports: List<Report> }
+pub spec data Worksheet {
+  model: Text,
+  budget: Int,
+  symptoms: List<Text>,
+  reports: List<Report>,
+  tried: List<Text>,
+}
 
 pub spec fn blank() -> Worksheet {
-  Worksheet { model: "", budget: 0, symptoms: [], reports: [] }
+  Worksheet { model: "", budget: 0, symptoms: [], reports: [], tried: [] }
 }
 
 // The worksheet once this request has been accepted.
@@ -21,8 +27,10 @@ pub spec fn Worksheet.with_request(self, request: Request) -> Worksheet {
       budget,
       symptoms: symptoms.keys(),
       reports: [],
+      tried: [],
     }
     :report(name, outcome) => Worksheet { ..self, reports: @reports + [Report { name, outcome }] }
+    :tried(fault) => Worksheet { ..self, tried: @tried + [fault] }
     :confirm(_) | :abandon(_) | :priors(_) | :catalog | :quit => self
   }
 }

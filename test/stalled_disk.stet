@@ -74,6 +74,7 @@ table Trial | is_in_session: Bool | line: Str          | reply: Str          | w
   confirm   | true                | "confirm starter"  | "error unavailable" | patience
   abandon   | true                | "abandon"          | "error unavailable" | patience
   report    | true                | "result draw pass" | "left 50"           | 0s
+  tried     | true                | "tried pump"       | "left 60"           | 0s
   catalog   | false               | "catalog"          | "model van"         | 0s
   quit      | true                | "quit"             | "ok"                | 0s
 }
