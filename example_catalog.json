@@ -4,6 +4,10 @@
       "battery": 8, "alternator": 4, "starter": 4, "ground-strap": 2,
       "fuel-pump": 3, "fuel-injector": 2, "spark-plugs": 6, "ignition-coil": 5,
       "crank-sensor": 2, "vacuum-leak": 4, "thermostat": 3, "head-gasket": 1
+    }, "repair_minutes": {
+      "battery": 20, "alternator": 90, "starter": 100, "ground-strap": 25,
+      "fuel-pump": 150, "fuel-injector": 120, "spark-plugs": 40, "ignition-coil": 30,
+      "crank-sensor": 60, "vacuum-leak": 45, "thermostat": 75, "head-gasket": 600
     }},
     "diesel-van": {"faults": {
       "battery": 8, "alternator": 4, "starter": 5, "ground-strap": 2,

@@ -43,6 +43,14 @@ test "the catalog lists the models, the symptoms and the tests" with scenarios {
   })
 }
 
+fn expect_bad_catalog(text: Str, complaint: Str) {
+  scenarios.run(main, autostart: false, files: [("catalog.json", text.bytes)], () => {
+    result = run_command("--listen 127.0.0.1:8090 --catalog catalog.json")
+    expect result.exit_code == 2
+    expect result.stderr.contains(complaint)
+  })
+}
+
 test "a catalog with a mistake stops the server from starting" with scenarios {
   (right, wrong, complaint) = each(
     (`"pump": 99`, `"pmup": 99`, "no model has the fault"),
@@ -53,12 +61,23 @@ test "a catalog with a mistake stops the server from starting" with scenarios {
     (`"van"`, `"big van"`, "letters"),
     (`"draw"`, `"volts"`, "appears twice"),
   )
-  text = small_catalog.utf8_lossy().replace(right, wrong)
-  scenarios.run(main, autostart: false, files: [("catalog.json", text.bytes)], () => {
-    result = run_command("--listen 127.0.0.1:8090 --catalog catalog.json")
-    expect result.exit_code == 2
-    expect result.stderr.contains(complaint)
-  })
+  expect_bad_catalog(small_catalog.utf8_lossy().replace(right, wrong), complaint)
+}
+
+test "a mistake in a model's repair times stops the server from starting" with scenarios {
+  (wrong, complaint) = each(
+    (`{"pump": 120, "filter": 20}`, "each of the model's faults"),
+    (`{"pump": 120, "filter": 20, "relay": 10, "wheel": 5}`, "each of the model's faults"),
+    (`{"pump": 120, "filter": 20, "wheel": 5}`, "each of the model's faults"),
+    (`{}`, "each of the model's faults"),
+    (`null`, "repair_minutes"),
+    (`{"pump": 0, "filter": 20, "relay": 10}`, "1 to 1000000"),
+    (`{"pump": 1000001, "filter": 20, "relay": 10}`, "1 to 1000000"),
+    (`{"pump": 1.5, "filter": 20, "relay": 10}`, "whole number"),
+    (`{"pump": 120, "pump": 20, "relay": 10}`, "appears twice"),
+  )
+  right = `{"pump": 120, "filter": 20, "relay": 10}`
+  expect_bad_catalog(repair_catalog.utf8_lossy().replace(right, wrong), complaint)
 }
 
 test "quit, a line that isn't a command and an overlong line each close the connection"
