@@ -1,6 +1,6 @@
 // How likely each of a vehicle's faults is, and how much a test would reveal. It assumes that the
 // vehicle has one fault, and that findings are independent once that fault is known.
-import ./catalog { Name, Odds }
+import ./catalog { Name, Odds, Percent }
 
 pub type Probability = Decimal(4)
 
@@ -49,10 +49,13 @@ pub fn Belief.new(priors: [Prior], findings: [Finding]) -> Belief {
   Belief { suspects }
 }
 
-fn Finding.chance(self, fault: Str) -> F64 {
+// How many in 100 vehicles with this fault would give this finding.
+pub fn Finding.percent(self, fault: Str) -> Percent {
   percent = @odds.percent(fault)
-  F64(if @is_present { percent } else { 100 - percent }) / 100.0
+  if @is_present { percent } else { 100 - percent }
 }
+
+fn Finding.chance(self, fault: Str) -> F64 { F64(@percent(fault)) / 100.0 }
 
 fn weight_of(ratio: F64) -> Weight {
   (ratio * F64(top_weight)).round().to_int(0, top_weight) else panic("no fault beats the top one")

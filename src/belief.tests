@@ -1,4 +1,4 @@
-import ./catalog { Percent, StartingCount }
+import ./catalog { StartingCount }
 
 fn odds(given: [(Name, Percent)], otherwise: Percent) -> Odds {
   Odds { given: Map.of_pairs(given), otherwise }

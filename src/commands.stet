@@ -16,6 +16,10 @@ const patience = 20s
 
 type Job { admission: Admission, session: Session }
 
+fn Job.advice(self, catalog: Catalog) -> Text {
+  protocol.advice_lines(@session, catalog.models[@admission.model], catalog)
+}
+
 // The technician on one connection. The job is kept here alone, so it ends with the connection.
 pub type Technician {
   job: Job? = none,
@@ -49,12 +53,11 @@ pub fn Technician.answer(edit self, request: Request, catalog: Catalog) -> Text 
 
   // **The advice comes from that session.**
   claim if succeeds and request is :open(_, _, _) {
-    @job is some(job)
-      and result == "session {job.admission.session}\n{protocol.advice_lines(job.session, catalog)}"
+    @job is some(job) and result == "session {job.admission.session}\n{job.advice(catalog)}"
   }
 
   claim if succeeds and request is :report(_, _) {
-    @job is some(job) and result == protocol.advice_lines(job.session, catalog)
+    @job is some(job) and result == job.advice(catalog)
   }
 
   // A result is always taken if there's a session, and the test exists and hasn't been reported.
@@ -159,9 +162,9 @@ fn Technician.open(
   if @has_session() { fail Refusal.session_open }
   odds = symptoms.map(name => catalog.symptoms.get(name) else fail Refusal.unknown_symptom)
   session = Session(priors(find_model(model, catalog), repair_counts(model, catalog)), odds, budget)
-  admission = keeper.admit(model)
-  lines = "session {admission.session}\n{protocol.advice_lines(session, catalog)}"
-  @job = Job { admission, session }
+  job = Job { admission: keeper.admit(model), session }
+  lines = "session {job.admission.session}\n{job.advice(catalog)}"
+  @job = job
   lines
 }
 
@@ -169,7 +172,7 @@ fn Technician.report(edit self, name: Str, outcome: Outcome, catalog: Catalog) -
   edit job = @job else fail Refusal.no_session
   run = catalog.tests.get(name) else fail Refusal.unknown_test
   job.session.record(name, run, outcome) catch _ { fail Refusal.already_run }
-  protocol.advice_lines(job.session, catalog)
+  job.advice(catalog)
 }
 
 fn Technician.rule_out(edit self, fault: Str, catalog: Catalog) -> Text {
@@ -182,7 +185,7 @@ fn Technician.rule_out(edit self, fault: Str, catalog: Catalog) -> Text {
     }
   }
 
-  protocol.advice_lines(job.session, catalog)
+  job.advice(catalog)
 }
 
 fn Technician.confirm(edit self, fault: Str, catalog: Catalog) -> Text {

@@ -514,6 +514,23 @@ test "`tried` doesn't wait for the disk" with scenarios {
   })
 }
 
+// ## Advice on repairs
+
+test "of equally good repairs, the first of the model's faults is advised" with scenarios {
+  with_server(repair_catalog, () => {
+    expect send("ann", "open cab 0")[1..] == [
+      "left 0",
+      "done",
+      "fix filter 20 36.0",
+      "fault filter 0.6000",
+      "fault relay 0.3000",
+      "fault pump 0.1000",
+      "ok",
+    ]
+    expect send("ann", "tried filter")[2] == "fix relay 10 40.0"
+  })
+}
+
 // ## Reconnecting
 
 // Opens a session, and returns its id.

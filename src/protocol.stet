@@ -2,8 +2,9 @@
 // one line that begins with `error`.
 import uuid { Uuid }
 import ./belief { Ranked }
-import ./catalog { Catalog }
+import ./catalog { Catalog, Model }
 import ./history { Repair }
+import ./plan { Plan }
 import ./session { Budget, Outcome, Session }
 
 pub type Request =
@@ -109,7 +110,7 @@ pub fn ranking_lines(ranking: [Ranked]) -> Text {
   ranking.map(ranked => "fault {ranked.fault} {ranked.probability}\n").join("")
 }
 
-pub fn advice_lines(session: Session, catalog: Catalog) -> Text {
+pub fn advice_lines(session: Session, model: Model, catalog: Catalog) -> Text {
   // The advice names the test that the session chose, and ends with the session's ranking.
   claim match session.suggest(catalog.tests) {
     some(best) =>
@@ -124,7 +125,18 @@ pub fn advice_lines(session: Session, catalog: Catalog) -> Text {
     none => "done"
   }
 
-  "left {session.minutes_left()}\n{next}\n{ranking_lines(session.ranking())}"
+  repairs = if model.repair_minutes is some(minutes) {
+    plan_lines(session.plan(minutes))
+  } else {
+    ""
+  }
+
+  "left {session.minutes_left()}\n{next}\n{repairs}{ranking_lines(session.ranking())}"
+}
+
+fn plan_lines(plan: Plan) -> Text {
+  fix = plan.fix()
+  "fix {fix.fault} {fix.minutes} {fix.expected}\n"
 }
 
 pub fn repair_lines(counts: Map<Text, Int>) -> Text {

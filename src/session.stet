@@ -1,6 +1,7 @@
-// One technician's work on one vehicle: what's been found so far, and which test to run next.
+// One technician's work on one vehicle: what's been found so far, and what to do next.
 import ./belief { Belief, Finding, Gain, Prior, Ranked }
 import ./catalog { Cost, Name, Odds, Test }
+import ./plan { Plan }
 
 pub type Budget = Int where 0 <= it <= 1_000_000  // in minutes
 
@@ -85,6 +86,10 @@ fn Session.belief(self) -> Belief {
   claim result == Belief(@untried(), @findings)
 
   Belief(@untried(), @findings)
+}
+
+pub fn Session.plan(self, repair_minutes: Map<Name, Cost>) -> Plan {
+  Plan(@untried(), @findings, repair_minutes)
 }
 
 // Picks the test to run next, and the earliest in the catalog if several are equally good.
