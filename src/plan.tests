@@ -73,3 +73,20 @@ fn is_nearest_tenth(shown: Minutes, exact: F64) -> Bool {
 test "no order of the repairs is expected to cure the vehicle sooner" (faults: SampleFaults) {
   expect is_nearest_tenth(sample_plan(faults).fix().expected, quickest_cure(sample_repairs(faults)))
 }
+
+test "a test saves the fall in the expected time, less its own minutes" (
+  faults: SampleFaults,
+  minutes: Cost,
+) {
+  repairs = sample_repairs(faults)
+  afterward = [true, false].sum(has_failed => {
+    quickest_cure(List.filled_by(faults.size, i => {
+      percent = if has_failed { faults[i].failure } else { 100 - faults[i].failure }
+      (repairs[i].0 * F64(percent) / 100.0, repairs[i].1)
+    }))
+  })
+
+  run = Test { minutes, failure: odds(faults.map(fault => fault.failure)) }
+  exact = quickest_cure(repairs) - F64(minutes) - afterward
+  expect is_nearest_tenth(sample_plan(faults).saving(run), exact)
+}

@@ -2,7 +2,7 @@
 // one line that begins with `error`.
 import uuid { Uuid }
 import ./belief { Ranked }
-import ./catalog { Catalog, Model }
+import ./catalog { Catalog, Model, Test }
 import ./history { Repair }
 import ./plan { Plan }
 import ./session { Budget, Outcome, Session }
@@ -120,13 +120,14 @@ pub fn advice_lines(session: Session, model: Model, catalog: Catalog) -> Text {
 
   claim result.ends_with(ranking_lines(session.ranking()))
 
-  next = match session.suggest(catalog.tests) {
+  suggestion = session.suggest(catalog.tests)
+  next = match suggestion {
     some(best) => "next {best.name} {best.minutes} {(F64(best.gain) / 1e6).to_fixed(6)}"
     none => "done"
   }
 
   repairs = if model.repair_minutes is some(minutes) {
-    plan_lines(session.plan(minutes))
+    plan_lines(session.plan(minutes), suggestion.map(best => catalog.tests[best.name]))
   } else {
     ""
   }
@@ -134,9 +135,14 @@ pub fn advice_lines(session: Session, model: Model, catalog: Catalog) -> Text {
   "left {session.minutes_left()}\n{next}\n{repairs}{ranking_lines(session.ranking())}"
 }
 
-fn plan_lines(plan: Plan) -> Text {
+fn plan_lines(plan: Plan, next: Test?) -> Text {
   fix = plan.fix()
-  "fix {fix.fault} {fix.minutes} {fix.expected}\n"
+  action = match next.map(run => plan.saving(run)) {
+    some(saving) if saving > 0 => "test {saving}"
+    else => "fix"
+  }
+
+  "fix {fix.fault} {fix.minutes} {fix.expected}\ndo {action}\n"
 }
 
 pub fn repair_lines(counts: Map<Text, Int>) -> Text {
