@@ -33,6 +33,7 @@ test "the catalog lists the models, the symptoms and the tests" with scenarios {
     expect send("ann", "\r\ncatalog\r") == [
       "model van",
       "model cart",
+      "model truck",
       "symptom clicks",
       "symptom dim",
       "test volts 5",
@@ -804,6 +805,7 @@ type Bay = ann | bo
 type Action =
   | open(Opening)
   | report(Report)
+  | tried(Fault)
   | confirm(Fault)
   | abandon
   | abandon_the_other  // names the other bay's latest session, which may have ended
@@ -856,6 +858,25 @@ fn Shop.report(edit self, bay: Bay, report: Report) {
   }
 }
 
+fn Shop.try_repair(edit self, bay: Bay, fault: Fault) {
+  line = "tried {fault.name}"
+  edit visit = @bays[Int(bay)].visit else {
+    expect refusal(bay.name, line) == "no_session"
+    return
+  }
+
+  if not visit.model.faults().has(fault) {
+    expect refusal(bay.name, line) == "unknown_fault"
+  } else if visit.tried.has(fault) {
+    expect refusal(bay.name, line) == "already_tried"
+  } else if visit.untried() == [fault] {
+    expect refusal(bay.name, line) == "last_fault"
+  } else {
+    visit.tried.push(fault)
+    visit.expect_advice(send(bay.name, line))
+  }
+}
+
 fn Shop.confirm(edit self, bay: Bay, fault: Fault) {
   line = "confirm {fault.name}"
   edit state = @bays[Int(bay)]
@@ -883,6 +904,7 @@ fn Shop.act(edit self, bay: Bay, action: Action) {
   match action {
     :open(opening) => @open(bay, opening)
     :report(report) => @report(bay, report)
+    :tried(fault) => @try_repair(bay, fault)
     :confirm(fault) => @confirm(bay, fault)
     :abandon => if @bays[Int(bay)].visit.take() is none {
       expect refusal(bay.name, "abandon") == "no_session"
@@ -957,6 +979,27 @@ test "the advice follows every order and outcome of the tests" with scenarios {
 
           shop.confirm(:ann, model.faults()[outcomes % model.faults().size])
         }
+      }
+    }
+
+    shop.expect_priors(model)
+  })
+}
+
+test "the advice follows repairs that are tried between the tests" with scenarios {
+  model = each(Model.all)
+  with_server(() => {
+    var shop = Shop { bays: [BayState {}, BayState {}] }
+    for first in 0..4 {
+      for outcomes in 0..8 {
+        shop.open(:ann, Opening { model, budget: u8(outcomes % 3), symptoms: [:dim] })
+        for i, check in Check.all {
+          shop.try_repair(:ann, Fault.all[(first + 3 * i) % 4])
+          shop.report(:ann, Report { check, has_failed: (outcomes >> i) % 2 == 1 })
+        }
+
+        for fault in Fault.all { shop.try_repair(:ann, fault) }
+        shop.confirm(:ann, model.faults()[outcomes % model.faults().size])
       }
     }
 

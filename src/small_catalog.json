@@ -1,7 +1,11 @@
 {
   "models": {
     "van": {"faults": {"battery": 2, "starter": 1, "pump": 1}},
-    "cart": {"faults": {"battery": 1, "motor": 1}}
+    "cart": {"faults": {"battery": 1, "motor": 1}},
+    "truck": {
+      "faults": {"battery": 2, "starter": 1, "pump": 3, "motor": 1},
+      "repair_minutes": {"motor": 15, "pump": 240, "starter": 60, "battery": 120}
+    }
   },
   "symptoms": {
     "clicks": {"given": {"battery": 40, "starter": 80}, "otherwise": 10},
