@@ -23,7 +23,10 @@ fn large_catalog() -> Text {
   faults = members(fault_count, i => "\"f{i}\": 1")
   symptoms = members(symptom_count, i => "\"sym{i}\": {odds(i)}")
   tests = members(test_count, i => "\"t{i}\": \{\"minutes\": {1 + i % 7}, \"failure\": {odds(i)}}")
-  "\{\"models\": \{\"van\": \{\"faults\": {faults}}}, \"symptoms\": {symptoms}, \"tests\": {tests}}"
+  times = members(fault_count, i => "\"f{i}\": {1_000_000 - i}")
+  van = "\{\"faults\": {faults}}"
+  truck = "\{\"faults\": {faults}, \"repair_minutes\": {times}}"
+  "\{\"models\": \{\"van\": {van}, \"truck\": {truck}}, \"symptoms\": {symptoms}, \"tests\": {tests}}"
 }
 
 fn start_server(port: net.Port) -> exec.Child {
@@ -60,6 +63,21 @@ fn diagnose(client: net.Conn, opening: Str) -> Int {
   run.size
 }
 
+// Tries each repair that's advised, until only one is left. Every fault has as many symptoms, so
+// they're equally likely, and the quickest should always be next.
+fn try_repairs(client: net.Conn, opening: Str) {
+  var reply = ask(client, opening)
+  for i in reverse 1..fault_count {
+    if not reply.contains("\nfix f{i} ") { panic("the wrong repair was advised") }
+    reply = ask(client, "tried f{i}")
+    if not reply.contains("\nfault f{i} 0.0000\n") { panic("a fault wasn't ruled out") }
+  }
+
+  if not reply.contains("\nfix f0 1000000 1000000.0\ndo fix\n") {
+    panic("the last repair is wrong")
+  }
+}
+
 fn main() {
   port = settings.port("PORT") else panic("PORT isn't set")
   io.save("catalog.json", large_catalog())
@@ -70,6 +88,8 @@ fn main() {
   if diagnose(thorough, "open van 1000000 {symptoms}") != test_count {
     panic("a test was left out")
   }
+
+  try_repairs(net.connect("127.0.0.1", port), "open truck 1000000 {symptoms}")
 
   // A third confirm, a third abandon, and a third hang up.
   _ = tasks.map_index(technician_count, i => {
