@@ -44,7 +44,8 @@ pub fn Technician.has_session(self) -> Bool { @job is not none }
 pub fn Technician.answer(edit self, request: Request, catalog: Catalog) -> Text fails Refusal {
   proved require @is_up_to_date(catalog)
 
-  // **The session holds the budget, the symptoms and every result that was accepted.**
+  // **The session holds the budget, the symptoms, and every result and tried repair that was
+  // accepted.**
   claim identical(
     @worksheet,
     if succeeds { (old @worksheet).with_request(request) } else { old @worksheet },
@@ -56,7 +57,7 @@ pub fn Technician.answer(edit self, request: Request, catalog: Catalog) -> Text 
     @job is some(job) and result == "session {job.admission.session}\n{job.advice(catalog)}"
   }
 
-  claim if succeeds and request is :report(_, _) {
+  claim if succeeds and request is :report(_, _) | :tried(_) {
     @job is some(job) and result == job.advice(catalog)
   }
 
@@ -66,6 +67,12 @@ pub fn Technician.answer(edit self, request: Request, catalog: Catalog) -> Text 
       == ((old self).has_session()
         and catalog.tests.has(name)
         and not (old @worksheet).has_run(name))
+  }
+
+  // `tried` is taken exactly if another fault would remain, and never waits for the keeper.
+  claim if request is :tried(fault) {
+    succeeds == ((old self).has_session() and (old @worksheet).may_try(fault, catalog))
+      and keeper.call never called
   }
 
   // A session lasts until it's confirmed or abandoned, and keeps the priors that it opened with.

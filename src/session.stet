@@ -14,6 +14,8 @@ pub type Session {
   pub readonly tests_run: Map<Name, Cost> = Map(),
   pub readonly tried: Set<Name> = Set(),  // the faults whose repairs didn't cure the vehicle
 } where not priors.is_empty()
+  // Some fault always remains.
+  claim any prior in @priors { not @tried.has(prior.fault) }
 
 pub data Suggestion { name: Name, minutes: Cost, gain: Gain }
 
@@ -61,6 +63,29 @@ pub fn Session.record(edit self, name: Name, run: Test, outcome: Outcome) fails 
 
 // Takes the news that this fault's repair didn't cure the vehicle.
 pub fn Session.rule_out(edit self, fault: Str) fails CannotRuleOut {
+  // It's refused for the first reason that applies, and then nothing changes.
+  claim if every prior in @priors { prior.fault != fault } {
+    fails :unknown_fault
+  } else if (old @tried).has(fault) {
+    fails :already_tried
+  } else if every prior in @priors { prior.fault == fault or (old @tried).has(prior.fault) } {
+    fails :last_fault
+  } else {
+    succeeds
+  }
+
+  claim if fails { identical(self, old self) }
+
+  // **That fault is ruled out, and no other.** The budget and the results stand.
+  claim if succeeds {
+    every name: Text {
+      @tried.has(name) == (name == fault or (old @tried).has(name))
+    }
+  }
+
+  claim @budget == old @budget and identical(@tests_run, old @tests_run)
+  claim identical(@priors, old @priors) and identical(@findings, old @findings)
+
   ruled_out =
     @priors.first_where(prior => prior.fault == fault) else fail CannotRuleOut.unknown_fault
   if @tried.has(fault) { fail CannotRuleOut.already_tried }
@@ -75,10 +100,43 @@ pub fn Session.untried(self) -> List<Prior> { @priors.filter(prior => not @tried
 // The faults that were tried come last, in the catalog's order.
 pub fn Session.ranking(self) -> List<Ranked> {
   claim is_permutation(result.map(ranked => ranked.fault), @priors.map(prior => prior.fault))
-  claim result.starts_with(@belief().ranking())
+  claim result[..@untried().size] == @belief().ranking()
+  claim result[@untried().size..].map(ranked => ranked.fault)
+    == @priors.filter(prior => @tried.has(prior.fault)).map(prior => prior.fault)
+
+  // **A fault that was tried is shown with probability 0,** and the others share all of it.
+  claim every ranked in result {
+    if @tried.has(ranked.fault) { ranked.probability == 0 }
+  }
+
+  claim result.sum(ranked => ranked.probability.units) == 10_000
 
   ruled_out = @priors.filter(prior => @tried.has(prior.fault))
-  @belief().ranking() + ruled_out.map(prior => Ranked { fault: prior.fault, probability: 0 })
+  ranking =
+    @belief().ranking() + ruled_out.map(prior => Ranked { fault: prior.fault, probability: 0 })
+
+  spec likely = @belief().ranking()
+  spec untried = @untried()
+  spec shown = ranking.map(ranked => ranked.fault)
+  spec parted = (untried + ruled_out).map(prior => prior.fault)
+  prove is_permutation(likely.map(ranked => ranked.fault), untried.map(prior => prior.fault))
+  prove shown == likely.map(ranked => ranked.fault) + ruled_out.map(prior => prior.fault)
+  prove parted == untried.map(prior => prior.fault) + ruled_out.map(prior => prior.fault)
+  prove is_permutation(shown, parted)
+  proof permutation_partition(
+    @priors,
+    prior => not @tried.has(prior.fault),
+    prior => @tried.has(prior.fault),
+  )
+  proof permutation_map(untried + ruled_out, @priors, prior => prior.fault)
+  proof permutation_transitive(shown, parted, @priors.map(prior => prior.fault))
+  proof permutation_all(
+    likely.map(ranked => ranked.fault),
+    untried.map(prior => prior.fault),
+    fault => not @tried.has(fault),
+  )
+  prove every ranked in likely { not @tried.has(ranked.fault) }
+  ranking
 }
 
 fn Session.belief(self) -> Belief {

@@ -43,6 +43,14 @@ pub spec fn Worksheet.may_have(self, fault: Str, catalog: Catalog) -> Bool {
   catalog.models.get(@model) is some(model) and model.faults.has(fault)
 }
 
+// Whether it's one of the model's faults and hasn't been tried, and the same is true of another.
+pub spec fn Worksheet.may_try(self, fault: Str, catalog: Catalog) -> Bool {
+  catalog.models.get(@model) is some(model)
+    and model.faults.has(fault)
+    and not @tried.has(fault)
+    and any other in model.faults.keys() { other != fault and not @tried.has(other) }
+}
+
 pub spec fn Worksheet.minutes_spent(self, catalog: Catalog) -> Int {
   @reports.sum(report => catalog.tests.get(report.name)?.minutes else 0)
 }
@@ -51,6 +59,7 @@ pub spec fn Worksheet.minutes_spent(self, catalog: Catalog) -> Int {
 pub spec fn Worksheet.is_held_by(self, session: Session, catalog: Catalog) -> Bool {
   @has_suspects_of(session, catalog)
     and @has_tests_of(session, catalog)
+    and @has_tried_of(session)
     and @has_findings_of(session.findings, catalog)
 }
 
@@ -64,6 +73,10 @@ spec fn Worksheet.has_tests_of(self, session: Session, catalog: Catalog) -> Bool
     and session.tests_run.values().sum() == @minutes_spent(catalog)
     and every report in @reports { session.tests_run.has(report.name) }
     and every name, _ in session.tests_run { @has_run(name) }
+}
+
+spec fn Worksheet.has_tried_of(self, session: Session) -> Bool {
+  every fault: Text { session.tried.has(fault) == @tried.has(fault) }
 }
 
 spec fn Worksheet.has_findings_of(self, findings: [Finding], catalog: Catalog) -> Bool {
@@ -97,5 +110,12 @@ pub proof fn advice_fits(sheet: Worksheet, session: Session, catalog: Catalog) {
   // **I'm shown each of my model's faults once.**
   claim if session.ranking() returns ranking {
     is_permutation(ranking.map(ranked => ranked.fault), catalog.models[sheet.model].faults.keys())
+  }
+
+  // **Those that I've tried are shown with probability 0.**
+  claim if session.ranking() returns ranking {
+    every ranked in ranking {
+      if sheet.tried.has(ranked.fault) { ranked.probability == 0 }
+    }
   }
 }
