@@ -17,6 +17,9 @@ const patience = 20s
 type Job { admission: Admission, session: Session }
 
 fn Job.advice(self, catalog: Catalog) -> Text {
+  // The claims on a technician's answers rely on this to advise for the session's own model.
+  claim result == protocol.advice_lines(@session, catalog.models[@admission.model], catalog)
+
   protocol.advice_lines(@session, catalog.models[@admission.model], catalog)
 }
 
@@ -37,6 +40,14 @@ pub spec fn Technician.is_up_to_date(self, catalog: Catalog) -> Bool {
   if @job is some(job) {
     job.admission.model == @worksheet.model and @worksheet.is_held_by(job.session, catalog)
   }
+}
+
+// Whether the session will be up to date once this request is on the worksheet.
+spec fn Technician.has_taken(self, request: Request, catalog: Catalog) -> Bool {
+  sheet = @worksheet.with_request(request)
+  @job is some(job)
+    and job.admission.model == sheet.model
+    and sheet.is_held_by(job.session, catalog)
 }
 
 pub fn Technician.has_session(self) -> Bool { @job is not none }
@@ -166,6 +177,8 @@ fn Technician.open(
   symptoms: Set<Text>,
   catalog: Catalog,
 ) -> Text {
+  claim if succeeds { @has_taken(:open(model, budget, symptoms), catalog) }
+
   if @has_session() { fail Refusal.session_open }
   odds = symptoms.map(name => catalog.symptoms.get(name) else fail Refusal.unknown_symptom)
   session = Session(priors(find_model(model, catalog), repair_counts(model, catalog)), odds, budget)
@@ -176,6 +189,11 @@ fn Technician.open(
 }
 
 fn Technician.report(edit self, name: Str, outcome: Outcome, catalog: Catalog) -> Text {
+  proved require @is_up_to_date(catalog)
+  claim succeeds
+    == ((old self).has_session() and catalog.tests.has(name) and not (old @worksheet).has_run(name))
+  claim if succeeds { @has_taken(:report(name, outcome), catalog) }
+
   edit job = @job else fail Refusal.no_session
   run = catalog.tests.get(name) else fail Refusal.unknown_test
   job.session.record(name, run, outcome) catch _ { fail Refusal.already_run }
@@ -183,6 +201,10 @@ fn Technician.report(edit self, name: Str, outcome: Outcome, catalog: Catalog) -
 }
 
 fn Technician.rule_out(edit self, fault: Str, catalog: Catalog) -> Text {
+  proved require @is_up_to_date(catalog)
+  claim succeeds == ((old self).has_session() and (old @worksheet).may_try(fault, catalog))
+  claim if succeeds { @has_taken(:tried(fault), catalog) }
+
   edit job = @job else fail Refusal.no_session
   job.session.rule_out(fault) catch reason {
     fail match reason {

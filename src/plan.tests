@@ -17,9 +17,11 @@ fn odds(percents: [Percent]) -> Odds {
 
 fn seen(percents: [Percent]) -> Finding { Finding { odds: odds(percents), is_present: true } }
 
+fn Plan.shown(self) -> Text { "{@first.fault} {@first.minutes} {@expected_minutes()}" }
+
 test "a quick repair comes before a slow one that's likelier" {
-  expect plan([(6, 120), (3, 20), (1, 10)]).fix() == Fix { fault: "f1", minutes: 20, expected: 99 }
-  expect plan([(7, 45)]).fix() == Fix { fault: "f0", minutes: 45, expected: 45 }
+  expect plan([(6, 120), (3, 20), (1, 10)]).shown() == "f1 20 99.0"
+  expect plan([(7, 45)]).shown() == "f0 45 45.0"
 }
 
 test "of equal repairs the first is chosen, however many findings made them equal" {
@@ -27,20 +29,18 @@ test "of equal repairs the first is chosen, however many findings made them equa
 
   // 6 × 35 = 15 × 14, so these cancel out.
   findings = List.filled(times, seen([6, 15])) + List.filled(times, seen([35, 14]))
-  expect plan([(6, 20), (3, 10)], findings).fix()
-    == Fix { fault: "f0", minutes: 20, expected: 23.3 }
-  expect plan([(3, 10), (6, 20)], findings).fix()
-    == Fix { fault: "f0", minutes: 10, expected: 23.3 }
+  expect plan([(6, 20), (3, 10)], findings).shown() == "f0 20 23.3"
+  expect plan([(3, 10), (6, 20)], findings).shown() == "f0 10 23.3"
 }
 
 test "a repair that's better by one part in a trillion is chosen" {
-  expect plan([(1_000_000, 999_999), (999_999, 999_998)]).fix().fault == "f1"
+  expect plan([(1_000_000, 999_999), (999_999, 999_998)]).first.fault == "f1"
 }
 
 test "many unlikely faults with long repairs still add to the expected time" {
   // Each has a chance of 4 in 10^13, and they take 2 × 10^12 minutes to reach, in all.
   faults: List<(Int, Cost)> = [(2_500_000_000_000, 1)] + List.filled(2_000, (1, 1_000_000))
-  expect plan(faults).fix().expected == 1.8
+  expect plan(faults).expected_minutes() == 1.8
 }
 
 data SampleFault { count: StartingCount, minutes: Cost, symptom: Percent, failure: Percent }
@@ -71,7 +71,10 @@ fn is_nearest_tenth(shown: Minutes, exact: F64) -> Bool {
 }
 
 test "no order of the repairs is expected to cure the vehicle sooner" (faults: SampleFaults) {
-  expect is_nearest_tenth(sample_plan(faults).fix().expected, quickest_cure(sample_repairs(faults)))
+  expect is_nearest_tenth(
+    sample_plan(faults).expected_minutes(),
+    quickest_cure(sample_repairs(faults)),
+  )
 }
 
 test "a test saves the fall in the expected time, less its own minutes" (

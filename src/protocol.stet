@@ -122,6 +122,18 @@ pub fn advice_lines(session: Session, model: Model, catalog: Catalog) -> Text {
 
   claim result.ends_with(ranking_lines(session.ranking()))
 
+  // If the model has repair times, the session's plan comes just before the ranking.
+  claim if model.repair_minutes is some(minutes) {
+    result.ends_with(
+      "\n"
+        + plan_lines(
+          session.plan(minutes),
+          session.suggest(catalog.tests).map(best => catalog.tests[best.name]),
+        )
+        + ranking_lines(session.ranking())
+    )
+  }
+
   suggestion = session.suggest(catalog.tests)
   next = match suggestion {
     some(best) => "next {best.name} {best.minutes} {(F64(best.gain) / 1e6).to_fixed(6)}"
@@ -138,13 +150,20 @@ pub fn advice_lines(session: Session, model: Model, catalog: Catalog) -> Text {
 }
 
 fn plan_lines(plan: Plan, next: Test?) -> Text {
-  fix = plan.fix()
+  // It names the plan's first repair, and advises a test exactly if that's shown to save time.
+  claim result.starts_with("fix {plan.first.fault} {plan.first.minutes} ")
+  claim if next is some(run) and plan.saving(run) > 0 {
+    result.ends_with("\ndo test {plan.saving(run)}\n")
+  } else {
+    result.ends_with("\ndo fix\n")
+  }
+
   action = match next.map(run => plan.saving(run)) {
     some(saving) if saving > 0 => "test {saving}"
     else => "fix"
   }
 
-  "fix {fix.fault} {fix.minutes} {fix.expected}\ndo {action}\n"
+  "fix {plan.first.fault} {plan.first.minutes} {plan.expected_minutes()}\ndo {action}\n"
 }
 
 pub fn repair_lines(counts: Map<Text, Int>) -> Text {

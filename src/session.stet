@@ -147,6 +147,16 @@ fn Session.belief(self) -> Belief {
 }
 
 pub fn Session.plan(self, repair_minutes: Map<Name, Cost>) -> Plan {
+  // **A fault that was tried is never the one to fix.**
+  claim not @tried.has(result.first.fault)
+
+  // **No repair that hasn't been tried is likelier to cure the vehicle per minute.**
+  claim result.first.is_best(
+    @priors.filter(prior => not @tried.has(prior.fault)),
+    @findings,
+    repair_minutes,
+  )
+
   Plan(@untried(), @findings, repair_minutes)
 }
 

@@ -57,6 +57,7 @@ pub spec fn Worksheet.minutes_spent(self, catalog: Catalog) -> Int {
 
 // Whether the session holds all of this, and nothing else.
 pub spec fn Worksheet.is_held_by(self, session: Session, catalog: Catalog) -> Bool {
+  opaque
   @has_suspects_of(session, catalog)
     and @has_tests_of(session, catalog)
     and @has_tried_of(session)
@@ -117,5 +118,15 @@ pub proof fn advice_fits(sheet: Worksheet, session: Session, catalog: Catalog) {
     every ranked in ranking {
       if sheet.tried.has(ranked.fault) { ranked.probability == 0 }
     }
+  }
+}
+
+pub proof fn repair_is_untried(sheet: Worksheet, session: Session, catalog: Catalog) {
+  require sheet.is_held_by(session, catalog)
+
+  // **I'm only told to fix one of my model's faults, and never one that I've tried.**
+  claim if catalog.models[sheet.model].repair_minutes is some(minutes)
+      and session.plan(minutes) returns plan {
+    sheet.may_have(plan.first.fault, catalog) and not sheet.tried.has(plan.first.fault)
   }
 }
