@@ -63,6 +63,7 @@ fn likelihood(prior: Prior, findings: [Finding]) -> Integer {
   // Percentages are gathered in an Int while they fit, since that's much faster.
   var product = Integer.from_int(1), gathered = prior.count
   for at, finding in findings {
+    // Between them, the two factors hold the count and every finding so far.
     invariant product.value() * gathered == bayes_weight(prior, findings[..at])
 
     if gathered > Int.max_value() / 100 {
