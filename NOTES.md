@@ -23,24 +23,25 @@
 - The shop writes the catalog, and only the counts of faults are learned. The technician sets the
   budget, when opening the session.
 - There's no sign-in, and no limit for each machine.
-- Advice doesn't stop at a fixed probability. A test is named while any that fits has some gain, even
-  beside `do fix`.
+- Advice doesn't stop at a fixed probability. A test is named while any that fits has some gain,
+  even beside `do fix`.
 - A session keeps the priors that it opened with. Repairs that others confirm affect later sessions.
 - A symptom that isn't named tells nothing, and one that's named twice is weighed once.
-- A result is taken for any test in the catalog, suggested or not, but only once. If that test didn't
-  fit, `left` goes negative and nothing more is suggested.
+- A result is taken for any test in the catalog, suggested or not, but only once. If that test
+  didn't fit, `left` goes negative and nothing more is suggested.
 - Of equally good tests, the earliest in the catalog is suggested. Gains are rounded to a millionth
   of a bit, and a test whose gain is 0 is never suggested.
 - Repairs are compared exactly, so two are equally good only if their probabilities per minute are
   exactly the same.
 - A `repair_minutes` of `null` misses every fault, so it's a bad catalog.
-- Any of the model's faults may be confirmed at any time, whatever its rank, and even if it was tried.
+- Any of the model's faults may be confirmed at any time, whatever its rank, and even if it was
+  tried.
 - The errors that list the commands name `tried` too, whatever the model.
 - Requests may be sent without waiting for replies. They're carried out in order, and each reply is
   sent before the next request is begun.
 - A `confirm` line that arrived whole may count even if its connection drops before the reply.
-- If a session is confirmed again after `error in_doubt`, the first repair that was saved stands, and
-  the reply names it.
+- If a session is confirmed again after `error in_doubt`, the first repair that was saved stands,
+  and the reply names it.
 - If `abandon ID` ends a session whose own connection is still alive, that connection still gets
   advice, but `confirm` gets `error abandoned`.
 - Refusing a mistyped id leaves the connection open, with or without a session. It waits for the
@@ -49,8 +50,8 @@
   out are ignored, and come back with it.
 - A budget is 0 to 1,000,000 minutes, and a line is at most 16 KB. Blank lines are ignored.
 - A line that isn't a command, or is too long, closes the connection unless a session is open.
-- A silent connection is closed after 72 hours if it has a session. Without one, it's closed after 10
-  minutes, or sooner if the server is full.
+- A silent connection is closed after 72 hours if it has a session. Without one, it's closed after
+  10 minutes, or sooner if the server is full.
 - A full server with no such connection to close tells a newcomer `error full`. It never closes an
   open session to make room.
 - A request that needs the saved counts waits 20 seconds in all for a stalled disk, and then gets an

@@ -198,6 +198,37 @@ test "the example catalog leads to a worn alternator, as README.md shows" with s
   })
 }
 
+test "the example catalog leads to the spark plugs after a new coil, as README.md shows"
+    with scenarios {
+  with_server(example_catalog, () => {
+    expect send("ann", "open petrol-hatchback 60 rough-idle")[1..6] == [
+      "left 60",
+      "next spark-check 10 0.490309",
+      "fix ignition-coil 30 142.6",
+      "do test 3.4",
+      "fault spark-plugs 0.3099",
+    ]
+    expect send("ann", "result spark-check fail")[..5] == [
+      "left 50",
+      "next plug-inspection 20 0.608534",
+      "fix ignition-coil 30 48.8",
+      "do fix",
+      "fault ignition-coil 0.6773",
+    ]
+
+    reply = send("ann", "tried ignition-coil")
+    expect reply[..5] == [
+      "left 50",
+      "next plug-inspection 20 0.287694",
+      "fix spark-plugs 40 58.2",
+      "do fix",
+      "fault spark-plugs 0.9017",
+    ]
+    expect reply.last_items(2) == ["fault ignition-coil 0.0000", "ok"]
+    expect send("ann", "confirm spark-plugs") == ["confirmed petrol-hatchback spark-plugs", "ok"]
+  })
+}
+
 test "a symptom that's named twice is weighed once" with scenarios {
   with_server(() => {
     expect send("ann", "open van 20 dim clicks dim")[1..]
