@@ -18,15 +18,14 @@ pub type StartingCount = Int where 1 <= it <= 1_000_000
 
 pub type Cost = Int where 1 <= it <= 1_000_000  // in minutes
 
-pub type Faults = Map<Name, StartingCount> where it.size > 0, "can't be empty"
-
-pub data Model { faults: Faults, repair_minutes: Map<Name, Cost>? = none }
-  where times_each_fault(repair_minutes, faults),
+pub data Model { faults: Map<Name, StartingCount>, repair_minutes: Map<Name, Cost>? = none }
+  where faults.size > 0, "can't be empty",
+    times_each_fault(repair_minutes, faults),
     "repair_minutes must name each of the model's faults, and no other"
 
 pub Model is Json { null_is_none = false }
 
-fn times_each_fault(repair_minutes: Map<Name, Cost>?, faults: Faults) -> Bool {
+fn times_each_fault(repair_minutes: Map<Name, Cost>?, faults: Map<Name, StartingCount>) -> Bool {
   minutes = repair_minutes else return true
   minutes.size == faults.size and faults.all((fault, _) => minutes.has(fault))
 }
