@@ -1,9 +1,17 @@
 # Notes
 
+## Open question
+- Should a test be suggested again once its result is discarded? The ticket doesn't say, and its
+  cases fit either answer. Rule 1 and SPEC.md say that a test that has been run is never suggested,
+  so it isn't, even if it would tell the most, or the advice is then `done` and `do fix`. The
+  technician may still take the reading again. To have it suggested, rule 1 would have to change.
+
 ## Rules that must always hold
-1. I'm never told to run a test that I've already run in this session.
+1. I'm never told to run a test that I've already run in this session, even if I discarded its
+   result.
 2. I'm never told to run a test that takes longer than the time I have left.
-3. Of the tests that I can still run, I'm told the one that's expected to tell me most per minute.
+3. Of the tests that rules 1 and 2 allow, I'm told the one that's expected to tell me most per
+   minute.
 4. A repair that I confirm counts exactly once, for that fault on that model, and a restart doesn't
    lose it.
 5. A session that I abandon, or whose connection drops, never counts, even if I reconnect.
@@ -16,6 +24,8 @@
    it's shown with probability 0.
 10. Of the repairs that I haven't tried, I'm told the one that's likeliest to cure the vehicle per
     minute.
+11. A result that I've discarded has no effect on the probabilities that I'm shown.
+12. Every result that's accepted costs its test's minutes, and discarding gives none back.
 
 ## Other rules
 - A dropped session is never picked up again. It ends for good with its connection, or with a
@@ -27,8 +37,8 @@
   even beside `do fix`.
 - A session keeps the priors that it opened with. Repairs that others confirm affect later sessions.
 - A symptom that isn't named tells nothing, and one that's named twice is weighed once.
-- A result is taken for any test in the catalog, suggested or not, but only once. If that test
-  didn't fit, `left` goes negative and nothing more is suggested.
+- A result is taken for any test in the catalog, suggested or not, unless one stands for it already.
+  If that test didn't fit, `left` goes negative and nothing more is suggested.
 - Of equally good tests, the earliest in the catalog is suggested. Gains are rounded to a millionth
   of a bit, and a test whose gain is 0 is never suggested.
 - Repairs are compared exactly, so two are equally good only if their probabilities per minute are
@@ -36,7 +46,7 @@
 - A `repair_minutes` of `null` misses every fault, so it's a bad catalog.
 - Any of the model's faults may be confirmed at any time, whatever its rank, and even if it was
   tried.
-- The errors that list the commands name `tried` too, whatever the model.
+- The errors that list the commands name `tried` and `discard` too, whatever the model.
 - Requests may be sent without waiting for replies. They're carried out in order, and each reply is
   sent before the next request is begun.
 - A `confirm` line that arrived whole may count even if its connection drops before the reply.
@@ -55,4 +65,4 @@
 - A full server with no such connection to close tells a newcomer `error full`. It never closes an
   open session to make room.
 - A request that needs the saved counts waits 20 seconds in all for a stalled disk, and then gets an
-  error. `result`, `tried`, `catalog` and `quit` never wait for the disk.
+  error. `result`, `discard`, `tried`, `catalog` and `quit` never wait for the disk.
