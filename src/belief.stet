@@ -15,8 +15,9 @@ type Weight = Int where 0 <= it <= top_weight
 // A fault's prior probability is in proportion to its count.
 pub data Prior { fault: Name, count: Int } where count > 0
 
-// A symptom or a test's failure, and whether the vehicle showed it.
-pub data Finding { odds: Odds, is_present: Bool }
+// A symptom or a test's failure, and whether the vehicle showed it. Only a result that was
+// reported has a `test_name`.
+pub data Finding { odds: Odds, is_present: Bool, test_name: Name? = none }
 
 // `remoteness` grows as a fault gets less likely. It orders faults whose weights round to the same.
 data Suspect { fault: Name, weight: Weight, remoteness: Int }

@@ -11,7 +11,8 @@ pub type Session {
   pub readonly priors: List<Prior>,
   pub readonly findings: List<Finding>,
   pub readonly budget: Budget,
-  pub readonly tests_run: Map<Name, Cost> = Map(),
+  pub readonly minutes_spent: Int = 0,
+  pub readonly tests_run: Set<Name> = Set(),
   pub readonly tried: Set<Name> = Set(),  // the faults whose repairs didn't cure the vehicle
 } where not priors.is_empty()
   // Some fault always remains.
@@ -27,21 +28,21 @@ pub type CannotRuleOut = unknown_fault | already_tried | last_fault
 pub fn Session.new(take priors: List<Prior>, symptoms: [Odds], budget: Budget) -> Session {
   require not priors.is_empty()
   claim result.budget == budget and result.tests_run.is_empty() and result.priors == old priors
-  claim result.tried.is_empty()
+  claim result.minutes_spent == 0 and result.tried.is_empty()
   claim identical(result.findings, symptoms.map(odds => Finding { odds, is_present: true }))
 
   Session { priors, findings: symptoms.map(odds => Finding { odds, is_present: true }), budget }
 }
 
 // This is negative if the technician chose to run a test that didn't fit.
-pub fn Session.minutes_left(self) -> Int { @budget - @tests_run.values().sum(cost => Int(cost)) }
+pub fn Session.minutes_left(self) -> Int { @budget - @minutes_spent }
 
 // Takes the result of any test, whether or not it was the one suggested.
 pub fn Session.record(edit self, name: Name, run: Test, outcome: Outcome) fails AlreadyRun {
   // A test is taken once, and is then remembered and charged for.
   claim succeeds == not (old @tests_run).has(name)
   claim @tests_run.has(name)
-  claim every earlier, _ in old @tests_run { @tests_run.has(earlier) }
+  claim every earlier in old @tests_run { @tests_run.has(earlier) }
   claim if succeeds { @minutes_left() == old @minutes_left() - run.minutes }
   claim @budget == old @budget and @priors == old @priors and identical(@tried, old @tried)
   claim if fails { identical(self, old self) }
@@ -50,15 +51,17 @@ pub fn Session.record(edit self, name: Name, run: Test, outcome: Outcome) fails 
   claim if succeeds {
     identical(
       @findings,
-      old @findings + [Finding { odds: run.failure, is_present: outcome is :failed }],
+      old @findings
+        + [Finding { odds: run.failure, is_present: outcome is :failed, test_name: name }],
     )
   }
 
-  claim every known, _ in @tests_run { known == name or (old @tests_run).has(known) }
+  claim every known in @tests_run { known == name or (old @tests_run).has(known) }
 
   if @tests_run.has(name) { fail AlreadyRun {} }
-  @tests_run[name] = run.minutes
-  @findings.push(Finding { odds: run.failure, is_present: outcome is :failed })
+  @tests_run.add(name)
+  @minutes_spent += run.minutes
+  @findings.push(Finding { odds: run.failure, is_present: outcome is :failed, test_name: name })
 }
 
 // Takes the news that this fault's repair didn't cure the vehicle.
@@ -83,7 +86,8 @@ pub fn Session.rule_out(edit self, fault: Str) fails CannotRuleOut {
     }
   }
 
-  claim @budget == old @budget and identical(@tests_run, old @tests_run)
+  claim @budget == old @budget and @minutes_spent == old @minutes_spent
+  claim identical(@tests_run, old @tests_run)
   claim identical(@priors, old @priors) and identical(@findings, old @findings)
 
   ruled_out =
@@ -169,7 +173,7 @@ pub fn Session.suggest(self, tests: Map<Name, Test>) -> Suggestion? {
   claim if result is some(next) {
     tests.get(next.name) is some(chosen)
       and next.minutes == chosen.minutes
-      and @tests_run.values().sum() + chosen.minutes <= @budget
+      and @minutes_spent + chosen.minutes <= @budget
   }
 
   // The suggested test is worth something, and has the gain that's shown.

@@ -71,9 +71,9 @@ spec fn Worksheet.has_suspects_of(self, session: Session, catalog: Catalog) -> B
 
 spec fn Worksheet.has_tests_of(self, session: Session, catalog: Catalog) -> Bool {
   session.budget == @budget
-    and session.tests_run.values().sum() == @minutes_spent(catalog)
+    and session.minutes_spent == @minutes_spent(catalog)
     and every report in @reports { session.tests_run.has(report.name) }
-    and every name, _ in session.tests_run { @has_run(name) }
+    and every name in session.tests_run { @has_run(name) }
 }
 
 spec fn Worksheet.has_tried_of(self, session: Session) -> Bool {
