@@ -72,12 +72,12 @@ pub fn Technician.answer(edit self, request: Request, catalog: Catalog) -> Text 
     @job is some(job) and result == job.advice(catalog)
   }
 
-  // A result is always taken if there's a session, and the test exists and hasn't been reported.
+  // A result is always taken if there's a session, and the test exists and has none standing.
   claim if request is :report(name, _) {
     succeeds
       == ((old self).has_session()
         and catalog.tests.has(name)
-        and not (old @worksheet).has_run(name))
+        and not (old @worksheet).has_result(name))
   }
 
   // `tried` is taken exactly if another fault would remain, and never waits for the keeper.
@@ -151,6 +151,7 @@ pub fn Technician.answer(edit self, request: Request, catalog: Catalog) -> Text 
   lines = tasks.limit_waits(patience, () => match request {
     :open(model, budget, symptoms) => @open(model, budget, symptoms, catalog)
     :report(name, outcome) => @report(name, outcome, catalog)
+    :discard(name) => @discard(name, catalog)
     :tried(fault) => @rule_out(fault, catalog)
     :confirm(fault) => @confirm(fault, catalog)
     :abandon(session) => @abandon(session)
@@ -191,12 +192,21 @@ fn Technician.open(
 fn Technician.report(edit self, name: Str, outcome: Outcome, catalog: Catalog) -> Text {
   proved require @is_up_to_date(catalog)
   claim succeeds
-    == ((old self).has_session() and catalog.tests.has(name) and not (old @worksheet).has_run(name))
+    == ((old self).has_session()
+      and catalog.tests.has(name)
+      and not (old @worksheet).has_result(name))
   claim if succeeds { @has_taken(:report(name, outcome), catalog) }
 
   edit job = @job else fail Refusal.no_session
   run = catalog.tests.get(name) else fail Refusal.unknown_test
   job.session.record(name, run, outcome) catch _ { fail Refusal.already_run }
+  job.advice(catalog)
+}
+
+fn Technician.discard(edit self, name: Str, catalog: Catalog) -> Text {
+  edit job = @job else fail Refusal.no_session
+  if not catalog.tests.has(name) { fail Refusal.unknown_test }
+  job.session.discard(name) catch _ { fail Refusal.no_result }
   job.advice(catalog)
 }
 

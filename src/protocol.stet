@@ -10,6 +10,7 @@ import ./session { Budget, Outcome, Session }
 pub type Request =
   | open(model: Text, budget: Budget, symptoms: Set<Text>)
   | report(name: Text, outcome: Outcome)
+  | discard(name: Text)
   | tried(fault: Text)
   | confirm(fault: Text)
   | abandon(session: Uuid?)  // none for this connection's own
@@ -17,11 +18,14 @@ pub type Request =
   | catalog
   | quit
 
+const commands =
+  "the commands are open, result, discard, tried, confirm, abandon, priors, catalog and quit"
+
 const usage = "the forms are open MODEL MINUTES [SYMPTOM ...], result TEST pass|fail, "
-  + "tried FAULT, confirm FAULT, abandon [SESSION], priors MODEL, catalog and quit"
+  + "discard TEST, tried FAULT, confirm FAULT, abandon [SESSION], priors MODEL, catalog and quit"
 
 pub table Refusal | advice: Str {
-  unknown_command | "the commands are open, result, tried, confirm, abandon, priors, catalog and quit"
+  unknown_command | commands
   bad_arguments   | usage
   line_too_long   | "that line was ignored"
   unknown_model   | "the catalog lists the models"
@@ -30,6 +34,7 @@ pub table Refusal | advice: Str {
   unknown_fault   | "the ranking lists this model's faults"
   unknown_session | "check the id and send it again"
   already_run     | "this session has a result for that test"
+  no_result       | "this session has no result for that test"
   already_tried   | "this session has ruled out that fault"
   last_fault      | "no other fault would remain, so the catalog may lack the cause"
   no_session      | "open a session first"
@@ -82,6 +87,7 @@ pub fn parse(line: [u8]) -> Request fails Refusal {
     }
     ["result", name, "pass"] => :report(name, :passed)
     ["result", name, "fail"] => :report(name, :failed)
+    ["discard", name] => :discard(name)
     ["tried", fault] => :tried(fault)
     ["confirm", fault] => :confirm(fault)
     ["abandon"] => :abandon(none)
@@ -89,8 +95,8 @@ pub fn parse(line: [u8]) -> Request fails Refusal {
     ["priors", model] => :priors(model)
     ["catalog"] => :catalog
     ["quit"] => :quit
-    ["open" | "result" | "tried" | "confirm" | "abandon" | "priors" | "catalog" | "quit", ..] =>
-      fail Refusal.bad_arguments
+    ["open" | "result" | "discard" | "tried" | "confirm" | "abandon", ..]
+      | ["priors" | "catalog" | "quit", ..] => fail Refusal.bad_arguments
     else => fail Refusal.unknown_command
   }
 }

@@ -2,6 +2,7 @@ test "a request's words may be spaced in any way" {
   expect parse(" open\tvan  60 dim clicks dim ") == :open("van", 60, Set.of(["dim", "clicks"]))
   expect parse("open van 1000000") == :open("van", 1_000_000, Set())
   expect parse("result volts fail") == :report("volts", :failed)
+  expect parse("discard  volts ") == :discard("volts")
   expect parse("tried  pump ") == :tried("pump")
 }
 
@@ -14,6 +15,8 @@ test "a command with the wrong arguments is told apart from a line that isn't a 
       "open van 99999999999999999999999",
       "open van soon",
       "result volts maybe",
+      "discard",
+      "discard volts fail",
       "tried",
       "tried pump relay",
       "abandon 17",

@@ -12,15 +12,22 @@ pub type Session {
   pub readonly findings: List<Finding>,
   pub readonly budget: Budget,
   pub readonly minutes_spent: Int = 0,
-  pub readonly tests_run: Set<Name> = Set(),
-  pub readonly tried: Set<Name> = Set(),  // the faults whose repairs didn't cure the vehicle
+  pub readonly tests_run: Set<Name> = Set(),  // even those whose results were discarded
+  pub readonly tried: Set<Name> = Set(),      // the faults whose repairs didn't cure the vehicle
 } where not priors.is_empty()
   // Some fault always remains.
   claim any prior in @priors { not @tried.has(prior.fault) }
 
+  // A result only stands for a test that has been run.
+  claim every finding in @findings {
+    if finding.test_name is some(name) { @tests_run.has(name) }
+  }
+
 pub data Suggestion { name: Name, minutes: Cost, gain: Gain }
 
 pub data AlreadyRun {}
+
+pub data NoResult {}
 
 pub type CannotRuleOut = unknown_fault | already_tried | last_fault
 
@@ -37,10 +44,15 @@ pub fn Session.new(take priors: List<Prior>, symptoms: [Odds], budget: Budget) -
 // This is negative if the technician chose to run a test that didn't fit.
 pub fn Session.minutes_left(self) -> Int { @budget - @minutes_spent }
 
+// Whether a result stands for this test.
+pub fn Session.has_result(self, name: Name) -> Bool {
+  @findings.any(finding => finding.test_name == name)
+}
+
 // Takes the result of any test, whether or not it was the one suggested.
 pub fn Session.record(edit self, name: Name, run: Test, outcome: Outcome) fails AlreadyRun {
-  // A test is taken once, and is then remembered and charged for.
-  claim succeeds == not (old @tests_run).has(name)
+  // A result is taken unless one stands, and its test is then remembered and charged for.
+  claim succeeds == not (old self).has_result(name)
   claim @tests_run.has(name)
   claim every earlier in old @tests_run { @tests_run.has(earlier) }
   claim if succeeds { @minutes_left() == old @minutes_left() - run.minutes }
@@ -58,10 +70,19 @@ pub fn Session.record(edit self, name: Name, run: Test, outcome: Outcome) fails 
 
   claim every known in @tests_run { known == name or (old @tests_run).has(known) }
 
-  if @tests_run.has(name) { fail AlreadyRun {} }
+  if @has_result(name) { fail AlreadyRun {} }
   @tests_run.add(name)
   @minutes_spent += run.minutes
   @findings.push(Finding { odds: run.failure, is_present: outcome is :failed, test_name: name })
+}
+
+// Throws away a test's result. The test has still been run, so its minutes stay spent and it's
+// never suggested again.
+pub fn Session.discard(edit self, name: Name) fails NoResult {
+  if not @has_result(name) { fail NoResult {} }
+
+  // The others keep their order, so that a Belief's floats add up just as they would have.
+  @findings.retain(finding => finding.test_name != name)
 }
 
 // Takes the news that this fault's repair didn't cure the vehicle.

@@ -11,12 +11,13 @@ pub spec data Worksheet {
   model: Text,
   budget: Int,
   symptoms: List<Text>,
-  reports: List<Report>,
+  reports: List<Report>,   // every result that was accepted
+  standing: List<Report>,  // those that haven't been discarded
   tried: List<Text>,
 }
 
 pub spec fn blank() -> Worksheet {
-  Worksheet { model: "", budget: 0, symptoms: [], reports: [], tried: [] }
+  Worksheet { model: "", budget: 0, symptoms: [], reports: [], standing: [], tried: [] }
 }
 
 // The worksheet once this request has been accepted.
@@ -27,9 +28,18 @@ pub spec fn Worksheet.with_request(self, request: Request) -> Worksheet {
       budget,
       symptoms: symptoms.keys(),
       reports: [],
+      standing: [],
       tried: [],
     }
-    :report(name, outcome) => Worksheet { ..self, reports: @reports + [Report { name, outcome }] }
+    :report(name, outcome) => Worksheet {
+      ..self,
+      reports: @reports + [Report { name, outcome }],
+      standing: @standing + [Report { name, outcome }],
+    }
+    :discard(name) => Worksheet {
+      ..self,
+      standing: @standing.filter(report => report.name != name),
+    }
     :tried(fault) => Worksheet { ..self, tried: @tried + [fault] }
     :confirm(_) | :abandon(_) | :priors(_) | :catalog | :quit => self
   }
@@ -37,6 +47,10 @@ pub spec fn Worksheet.with_request(self, request: Request) -> Worksheet {
 
 pub spec fn Worksheet.has_run(self, name: Str) -> Bool {
   @reports.any(report => report.name == name)
+}
+
+pub spec fn Worksheet.has_result(self, name: Str) -> Bool {
+  @standing.any(report => report.name == name)
 }
 
 pub spec fn Worksheet.may_have(self, fault: Str, catalog: Catalog) -> Bool {
@@ -81,9 +95,9 @@ spec fn Worksheet.has_tried_of(self, session: Session) -> Bool {
 }
 
 spec fn Worksheet.has_findings_of(self, findings: [Finding], catalog: Catalog) -> Bool {
-  findings.size == @symptoms.size + @reports.size
+  findings.size == @symptoms.size + @standing.size
     and every i, name in @symptoms { is_finding(findings[i], catalog.symptoms.get(name), true) }
-    and every i, report in @reports {
+    and every i, report in @standing {
       is_finding(
         findings[@symptoms.size + i],
         catalog.tests.get(report.name)?.failure,
