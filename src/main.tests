@@ -970,6 +970,7 @@ type Bay = ann | bo
 type Action =
   | open(Opening)
   | report(Report)
+  | discard(Check)
   | tried(Fault)
   | confirm(Fault)
   | abandon
@@ -1015,11 +1016,27 @@ fn Shop.report(edit self, bay: Bay, report: Report) {
     return
   }
 
-  if visit.has_run(report.check) {
+  if visit.has_result(report.check) {
     expect refusal(bay.name, line) == "already_run"
   } else {
     visit.reports.push(report)
     visit.expect_advice(send(bay.name, line))
+  }
+}
+
+fn Shop.discard(edit self, bay: Bay, check: Check) {
+  line = "discard {check.name}"
+  edit visit = @bays[Int(bay)].visit else {
+    expect refusal(bay.name, line) == "no_session"
+    return
+  }
+
+  if visit.has_result(check) {
+    visit.reports.retain(report => report.check != check)
+    visit.discarded.push(check)
+    visit.expect_advice(send(bay.name, line))
+  } else {
+    expect refusal(bay.name, line) == "no_result"
   }
 }
 
@@ -1069,6 +1086,7 @@ fn Shop.act(edit self, bay: Bay, action: Action) {
   match action {
     :open(opening) => @open(bay, opening)
     :report(report) => @report(bay, report)
+    :discard(check) => @discard(bay, check)
     :tried(fault) => @try_repair(bay, fault)
     :confirm(fault) => @confirm(bay, fault)
     :abandon => if @bays[Int(bay)].visit.take() is none {
@@ -1164,6 +1182,33 @@ test "the advice follows repairs that are tried between the tests" with scenario
         }
 
         for fault in Fault.all { shop.try_repair(:ann, fault) }
+        shop.confirm(:ann, model.faults()[outcomes % model.faults().size])
+      }
+    }
+
+    shop.expect_priors(model)
+  })
+}
+
+test "the advice follows results that are discarded and taken again" with scenarios {
+  model = each(Model.all)
+  budget = each(0, 1, 5)
+  with_server(() => {
+    var shop = Shop { bays: [BayState {}, BayState {}] }
+    for bad in Check.all {
+      for outcomes in 0..8 {
+        shop.open(:ann, Opening { model, budget: u8(budget), symptoms: [:clicks] })
+        for i, check in Check.all {
+          shop.report(:ann, Report { check, has_failed: (outcomes >> i) % 2 == 1 })
+          shop.discard(:ann, bad)
+        }
+
+        shop.try_repair(:ann, Fault.all[outcomes % 4])
+        for has_failed in [true, false] {
+          for check in Check.all { shop.report(:ann, Report { check, has_failed }) }
+          for check in Check.all { shop.discard(:ann, check) }
+        }
+
         shop.confirm(:ann, model.faults()[outcomes % model.faults().size])
       }
     }

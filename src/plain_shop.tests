@@ -58,12 +58,17 @@ pub data Visit {
   symptoms: List<Symptom>,
   repairs: List<Repair>,
   reports: List<Report> = [],
+  discarded: List<Check> = [],  // one for each report that was thrown away
   tried: List<Fault> = [],
 }
 
 pub fn Visit.untried(self) -> List<Fault> { @model.faults().filter(fault => not @tried.has(fault)) }
 
-pub fn Visit.has_run(self, check: Check) -> Bool { @reports.any(report => report.check == check) }
+pub fn Visit.has_result(self, check: Check) -> Bool {
+  @reports.any(report => report.check == check)
+}
+
+fn Visit.has_run(self, check: Check) -> Bool { @has_result(check) or @discarded.has(check) }
 
 // Bayes' rule, in exact integers.
 fn Visit.weight(self, fault: Fault) -> Int {
@@ -155,7 +160,8 @@ fn Visit.expect_repair_advice(self, fix_line: Str, do_line: Str, next: Check?) {
 
 // Expects the advice for this visit, and then `ok`.
 pub fn Visit.expect_advice(self, lines: [Text]) {
-  left = @budget - @reports.sum(report => report.check.minutes)
+  left =
+    @budget - @reports.sum(report => report.check.minutes) - @discarded.sum(check => check.minutes)
   expect lines[0] == "left {left}" and lines.last() == "ok"
 
   choices = Check.all.filter(check => {
