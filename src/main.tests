@@ -761,6 +761,15 @@ test "technicians who discard at once affect only their own sessions" with scena
   })
 }
 
+test "`discard` doesn't wait for the disk" with scenarios {
+  with_server(() => {
+    for name in ["ann", "bo"] { _ = send(name, "open van 60\nresult volts fail") }
+    set_disk_fault(:slow(5m))
+    _ = send("bo", "confirm pump")
+    expect send("ann", "discard volts").has("fault battery 0.5000")
+  })
+}
+
 test "the errors that list the commands name `discard`" with scenarios {
   with_server(() => {
     expect send("ann", "discard")[0].contains(", discard TEST, ")

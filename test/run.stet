@@ -78,6 +78,25 @@ fn try_repairs(client: net.Conn, opening: Str) {
   }
 }
 
+fn ranking(reply: Str) -> Str {
+  reply.cut_text("\nfault ").1 else panic("there's no ranking")
+}
+
+// Reports every test, and then discards the results, oldest first.
+fn discard_results(client: net.Conn, opening: Str) {
+  first_reply = ask(client, opening)
+  var reply = ""
+  for i in 0..test_count { reply = ask(client, "result t{i} fail") }
+
+  left = copy reply.lines()[0]
+  for i in 0..test_count {
+    reply = ask(client, "discard t{i}")
+    if not reply.starts_with("{left}\ndone\n") { panic("a discarded test was taken as not run") }
+  }
+
+  if ranking(reply) != ranking(first_reply) { panic("a discarded result still has an effect") }
+}
+
 fn main() {
   port = settings.port("PORT") else panic("PORT isn't set")
   io.save("catalog.json", large_catalog())
@@ -90,6 +109,7 @@ fn main() {
   }
 
   try_repairs(net.connect("127.0.0.1", port), "open truck 1000000 {symptoms}")
+  discard_results(net.connect("127.0.0.1", port), "open truck 1000000 {symptoms}")
 
   // A third confirm, a third abandon, and a third hang up.
   _ = tasks.map_index(technician_count, i => {

@@ -74,6 +74,7 @@ table Trial | is_in_session: Bool | line: Str          | reply: Str          | w
   confirm   | true                | "confirm starter"  | "error unavailable" | patience
   abandon   | true                | "abandon"          | "error unavailable" | patience
   report    | true                | "result draw pass" | "left 50"           | 0s
+  discard   | true                | "discard volts"    | "left 55"           | 0s
   tried     | true                | "tried pump"       | "left 60"           | 0s
   catalog   | false               | "catalog"          | "model van"         | 0s
   quit      | true                | "quit"             | "ok"                | 0s
@@ -86,7 +87,9 @@ fn try_stall(port: net.Port, calls: Str) {
   // Each request is sent both early and late in the stall, by a technician of its own.
   trials = Trial.all.flat_map(trial => [(trial, 2s), (trial, stall_time - trial.wait)])
   clients = trials.map(((trial, _)) => {
-    if trial.is_in_session { open_session(port) } else { net.connect("127.0.0.1", port) }
+    client = if trial.is_in_session { open_session(port) } else { net.connect("127.0.0.1", port) }
+    if trial is :discard { expect_reply(client, "result volts fail", "left 55") }
+    client
   })
 
   tracer = stall(server, calls) else return skip()
