@@ -55,8 +55,8 @@ pub fn Technician.has_session(self) -> Bool { @job is not none }
 pub fn Technician.answer(edit self, request: Request, catalog: Catalog) -> Text fails Refusal {
   proved require @is_up_to_date(catalog)
 
-  // **The session holds the budget, the symptoms, and every result and tried repair that was
-  // accepted.**
+  // **The session holds the budget, the symptoms, and every result that stands, and every repair
+  // that was tried. It has been charged for every result that was accepted.**
   claim identical(
     @worksheet,
     if succeeds { (old @worksheet).with_request(request) } else { old @worksheet },
@@ -68,7 +68,7 @@ pub fn Technician.answer(edit self, request: Request, catalog: Catalog) -> Text 
     @job is some(job) and result == "session {job.admission.session}\n{job.advice(catalog)}"
   }
 
-  claim if succeeds and request is :report(_, _) | :tried(_) {
+  claim if succeeds and request is :report(_, _) | :discard(_) | :tried(_) {
     @job is some(job) and result == job.advice(catalog)
   }
 
@@ -78,6 +78,12 @@ pub fn Technician.answer(edit self, request: Request, catalog: Catalog) -> Text 
       == ((old self).has_session()
         and catalog.tests.has(name)
         and not (old @worksheet).has_result(name))
+  }
+
+  // `discard` is taken exactly if a result stands for that test, and never waits for the keeper.
+  claim if request is :discard(name) {
+    succeeds == ((old self).has_session() and (old @worksheet).has_result(name))
+      and keeper.call never called
   }
 
   // `tried` is taken exactly if another fault would remain, and never waits for the keeper.
@@ -94,6 +100,12 @@ pub fn Technician.answer(edit self, request: Request, catalog: Catalog) -> Text 
     } else {
       request is :confirm(_) | :abandon(_)
     }
+  }
+
+  // **Each result that's accepted costs its test's minutes, and nothing gives any back.**
+  claim if old @job is some(earlier) and @job is some(job) {
+    charge = if succeeds and request is :report(name, _) { catalog.tests[name].minutes } else { 0 }
+    job.session.minutes_left() == earlier.session.minutes_left() - charge
   }
 
   // **Only `confirm` asks the keeper to count a repair,** once, for this technician's own session
@@ -183,6 +195,8 @@ fn Technician.open(
   if @has_session() { fail Refusal.session_open }
   odds = symptoms.map(name => catalog.symptoms.get(name) else fail Refusal.unknown_symptom)
   session = Session(priors(find_model(model, catalog), repair_counts(model, catalog)), odds, budget)
+  spec sheet = @worksheet.with_request(:open(model, budget, symptoms))
+  proof worksheet.symptoms_agree(sheet, session.findings, catalog)
   job = Job { admission: keeper.admit(model), session }
   lines = "session {job.admission.session}\n{job.advice(catalog)}"
   @job = job
@@ -198,13 +212,20 @@ fn Technician.report(edit self, name: Str, outcome: Outcome, catalog: Catalog) -
   claim if succeeds { @has_taken(:report(name, outcome), catalog) }
 
   edit job = @job else fail Refusal.no_session
+  proof worksheet.results_agree(@worksheet, job.session, name, catalog)
   run = catalog.tests.get(name) else fail Refusal.unknown_test
   job.session.record(name, run, outcome) catch _ { fail Refusal.already_run }
   job.advice(catalog)
 }
 
 fn Technician.discard(edit self, name: Str, catalog: Catalog) -> Text {
+  proved require @is_up_to_date(catalog)
+  claim succeeds == ((old self).has_session() and (old @worksheet).has_result(name))
+  claim if succeeds { @has_taken(:discard(name), catalog) }
+
   edit job = @job else fail Refusal.no_session
+  proof worksheet.results_agree(@worksheet, job.session, name, catalog)
+  proof worksheet.discards_agree(@worksheet, job.session.findings, name, catalog)
   if not catalog.tests.has(name) { fail Refusal.unknown_test }
   job.session.discard(name) catch _ { fail Refusal.no_result }
   job.advice(catalog)

@@ -48,14 +48,16 @@ pub table Refusal | advice: Str {
 pub fn parse(line: [u8]) -> Request fails Refusal {
   spec typed = line.utf8_lossy().word_list()
 
-  // A line is a confirmation exactly if it says so, and likewise a result or a repair that was
-  // tried.
+  // A line is a confirmation exactly if it says so, and likewise a result, a discard or a repair
+  // that was tried.
   claim (succeeds and result is :confirm(_)) == (typed is ["confirm", _])
   claim (succeeds and result is :report(_, _)) == (typed is ["result", _, "pass" | "fail"])
+  claim (succeeds and result is :discard(_)) == (typed is ["discard", _])
   claim (succeeds and result is :tried(_)) == (typed is ["tried", _])
 
   // A request has the words that were typed.
   claim if succeeds and result is :confirm(fault) | :tried(fault) { fault == typed[1] }
+  claim if succeeds and result is :discard(name) { name == typed[1] }
   claim if succeeds and result is :report(name, outcome) {
     name == typed[1] and (outcome is :failed) == (typed[2] == "fail")
   }

@@ -14,7 +14,7 @@ pub type Session {
   pub readonly minutes_spent: Int = 0,
   pub readonly tests_run: Set<Name> = Set(),  // even those whose results were discarded
   pub readonly tried: Set<Name> = Set(),      // the faults whose repairs didn't cure the vehicle
-} where not priors.is_empty()
+} where not priors.is_empty(), minutes_spent >= 0
   // Some fault always remains.
   claim any prior in @priors { not @tried.has(prior.fault) }
 
@@ -79,6 +79,13 @@ pub fn Session.record(edit self, name: Name, run: Test, outcome: Outcome) fails 
 // Throws away a test's result. The test has still been run, so its minutes stay spent and it's
 // never suggested again.
 pub fn Session.discard(edit self, name: Name) fails NoResult {
+  claim succeeds == (old self).has_result(name)
+  claim if fails { identical(self, old self) }
+
+  // **That result is taken out of the findings, and all else stands,** including the minutes spent.
+  claim identical(@findings, (old @findings).filter(finding => finding.test_name != name))
+  claim identical(self, Session { ..old self, findings: @findings })
+
   if not @has_result(name) { fail NoResult {} }
 
   // The others keep their order, so that a Belief's floats add up just as they would have.

@@ -95,26 +95,84 @@ spec fn Worksheet.has_tried_of(self, session: Session) -> Bool {
 }
 
 spec fn Worksheet.has_findings_of(self, findings: [Finding], catalog: Catalog) -> Bool {
-  findings.size == @symptoms.size + @standing.size
-    and every i, name in @symptoms { is_finding(findings[i], catalog.symptoms.get(name), true) }
-    and every i, report in @standing {
-      is_finding(
-        findings[@symptoms.size + i],
-        catalog.tests.get(report.name)?.failure,
-        report.outcome is :failed,
-      )
-    }
+  identical(findings.map(finding => entry_of(finding)), @entries(catalog))
 }
 
-spec fn is_finding(finding: Finding, odds: Odds?, is_present: Bool) -> Bool {
-  odds is some(known) and identical(finding.odds, known) and finding.is_present == is_present
+spec fn Worksheet.entries(self, catalog: Catalog) -> [Entry] {
+  @symptoms.map(name => symptom_entry(name, catalog))
+    + @standing.map(report => report.entry(catalog))
+}
+
+// A finding as the worksheet has it. Its odds are none if the catalog lacks its name.
+spec data Entry { odds: Odds?, is_present: Bool, test_name: Text? }
+
+spec fn entry_of(finding: Finding) -> Entry {
+  Entry { odds: finding.odds, is_present: finding.is_present, test_name: finding.test_name }
+}
+
+spec fn symptom_entry(name: Str, catalog: Catalog) -> Entry {
+  Entry { odds: catalog.symptoms.get(name), is_present: true, test_name: none }
+}
+
+spec fn Report.entry(self, catalog: Catalog) -> Entry {
+  Entry {
+    odds: catalog.tests.get(@name)?.failure,
+    is_present: @outcome is :failed,
+    test_name: @name,
+  }
+}
+
+// A new session's findings are just the symptoms.
+pub proof fn symptoms_agree(sheet: Worksheet, findings: [Finding], catalog: Catalog) {
+  require sheet.standing.size == 0 and findings.size == sheet.symptoms.size
+  require every i, name in sheet.symptoms {
+    identical(entry_of(findings[i]), symptom_entry(name, catalog))
+  }
+
+  claim sheet.has_findings_of(findings, catalog)
+}
+
+// The session and the worksheet agree on whether a result stands, which it only can for a test in
+// the catalog.
+pub proof fn results_agree(sheet: Worksheet, session: Session, name: Str, catalog: Catalog) {
+  require sheet.is_held_by(session, catalog)
+  claim sheet.has_result(name) == session.findings.any(finding => finding.test_name == name)
+  claim if sheet.has_result(name) { catalog.tests.has(name) }
+
+  entries = sheet.entries(catalog)
+  prove session.findings.size == sheet.symptoms.size + sheet.standing.size
+  prove every i, finding in session.findings { identical(entry_of(finding), entries[i]) }
+  prove every i, report in sheet.standing {
+    identical(entry_of(session.findings[sheet.symptoms.size + i]), report.entry(catalog))
+  }
+}
+
+// Taking a test's finding out of a session does just what `discard` does to the worksheet.
+pub proof fn discards_agree(sheet: Worksheet, findings: [Finding], name: Text, catalog: Catalog) {
+  require sheet.has_findings_of(findings, catalog)
+  claim sheet.with_request(:discard(name))
+    .has_findings_of(findings.filter(finding => finding.test_name != name), catalog)
+
+  symptoms = sheet.symptoms.map(symptom => symptom_entry(symptom, catalog))
+  results = sheet.standing.map(report => report.entry(catalog))
+  filter_join(symptoms, results, entry => entry.test_name != name)
+  filter_all(symptoms, entry => entry.test_name != name)
+  prove identical(
+    results.filter(entry => entry.test_name != name),
+    sheet.standing.filter(report => report.name != name).map(report => report.entry(catalog)),
+  )
+  prove identical(
+    findings.map(finding => entry_of(finding)).filter(entry => entry.test_name != name),
+    findings.filter(finding => finding.test_name != name).map(finding => entry_of(finding)),
+  )
 }
 
 // What a session that holds the worksheet may advise, in the technician's own terms.
 pub proof fn advice_fits(sheet: Worksheet, session: Session, catalog: Catalog) {
   require sheet.is_held_by(session, catalog)
 
-  // **I'm never told to run a test that I've reported, or one that would go over my budget.**
+  // **I'm never told to run a test that I've reported, even if I discarded its result, or one that
+  // would go over my budget.**
   claim if session.suggest(catalog.tests) is some(next) {
     not sheet.has_run(next.name)
       and sheet.minutes_spent(catalog) + catalog.tests[next.name].minutes <= sheet.budget
