@@ -132,6 +132,7 @@ pub fn Session.untried(self) -> List<Prior> { @priors.filter(prior => not @tried
 // The faults that were tried come last, in the catalog's order.
 pub fn Session.ranking(self) -> List<Ranked> {
   claim is_permutation(result.map(ranked => ranked.fault), @priors.map(prior => prior.fault))
+  claim @belief() returns _ and @belief().ranking() returns _  // so that two can be compared
   claim result[..@untried().size] == @belief().ranking()
   claim result[@untried().size..].map(ranked => ranked.fault)
     == @priors.filter(prior => @tried.has(prior.fault)).map(prior => prior.fault)
@@ -169,6 +170,28 @@ pub fn Session.ranking(self) -> List<Ranked> {
   )
   prove every ranked in likely { not @tried.has(ranked.fault) }
   ranking
+}
+
+// The ranking doesn't depend on the minutes, or on tests that were run and have no finding.
+pub proof fn ranking_follows_evidence(a: Session, b: Session) {
+  require a.priors == b.priors and identical(a.findings, b.findings)
+  require every fault: Text { a.tried.has(fault) == b.tried.has(fault) }
+  claim if a.ranking() returns first and b.ranking() returns second { first == second }
+
+  filter_same(a.priors, prior => a.tried.has(prior.fault), prior => b.tried.has(prior.fault))
+  filter_same(
+    a.priors,
+    prior => not a.tried.has(prior.fault),
+    prior => not b.tried.has(prior.fault),
+  )
+  prove identical(a.untried(), b.untried())
+  size = a.untried().size
+  if a.ranking() returns first and b.ranking() returns second {
+    prove first[..size] == second[..size]
+    prove every ranked in first[size..] { a.tried.has(ranked.fault) }
+    prove every ranked in second[size..] { b.tried.has(ranked.fault) }
+    prove first[size..] == second[size..]
+  }
 }
 
 fn Session.belief(self) -> Belief {

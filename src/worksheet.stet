@@ -202,3 +202,134 @@ pub proof fn repair_is_untried(sheet: Worksheet, session: Session, catalog: Cata
     sheet.may_have(plan.first.fault, catalog) and not sheet.tried.has(plan.first.fault)
   }
 }
+
+// The worksheet once all of these have been accepted, in order.
+pub spec fn Worksheet.with_requests(self, requests: [Request]) -> Worksheet {
+  latest = requests.last() else return self
+  @with_requests(requests[..requests.size - 1]).with_request(latest)
+}
+
+// Compares two technicians with the same priors. One reports a bad reading, and discards it after
+// some other requests. The other never reports it, and otherwise says just the same.
+pub proof fn discarded_result_has_no_effect(
+  sheet: Worksheet,
+  name: Text,
+  outcome: Outcome,
+  meanwhile: [Request],
+  afterward: [Request],
+  misled: Session,
+  spared: Session,
+  catalog: Catalog,
+) {
+  // Otherwise the bad reading, or a second one, would have been refused.
+  require not sheet.has_result(name)
+  require every request in meanwhile {
+    if request is :report(other, _) { other != name }
+  }
+
+  require sheet.with_request(:report(name, outcome))
+    .with_requests(meanwhile)
+    .with_request(:discard(name))
+    .with_requests(afterward)
+    .is_held_by(misled, catalog)
+  require sheet.with_requests(meanwhile).with_requests(afterward).is_held_by(spared, catalog)
+  require misled.priors == spared.priors
+
+  // **A result that I've discarded has no effect on the probabilities that I'm shown.**
+  claim if misled.ranking() returns shown and spared.ranking() returns due { shown == due }
+
+  reported = sheet.with_request(:report(name, outcome))
+  discarded = reported.with_requests(meanwhile).with_request(:discard(name))
+  unreported = sheet.with_requests(meanwhile)
+  discard_undoes_report(sheet, name, outcome, meanwhile)
+  evidence_stays_alike(discarded, unreported, afterward)
+  rankings_agree(
+    discarded.with_requests(afterward),
+    unreported.with_requests(afterward),
+    misled,
+    spared,
+    catalog,
+  )
+}
+
+spec fn Worksheet.has_evidence_of(self, other: Worksheet) -> Bool {
+  @symptoms == other.symptoms and identical(@standing, other.standing) and @tried == other.tried
+}
+
+proof fn discard_undoes_report(
+  sheet: Worksheet,
+  name: Text,
+  outcome: Outcome,
+  meanwhile: [Request],
+) {
+  require not sheet.has_result(name)
+  require every request in meanwhile {
+    if request is :report(other, _) { other != name }
+  }
+
+  claim sheet.with_request(:report(name, outcome))
+    .with_requests(meanwhile)
+    .with_request(:discard(name))
+    .has_evidence_of(sheet.with_requests(meanwhile))
+
+  if meanwhile.last() is some(latest) {
+    earlier = meanwhile[..meanwhile.size - 1]
+    discard_undoes_report(sheet, name, outcome, earlier)
+    discard_commutes(
+      sheet.with_request(:report(name, outcome)).with_requests(earlier),
+      name,
+      latest,
+    )
+  } else {
+    filter_all(sheet.standing, report => report.name != name)
+  }
+}
+
+proof fn discard_commutes(sheet: Worksheet, name: Text, request: Request) {
+  require if request is :report(other, _) { other != name }
+  claim sheet
+    .with_request(request)
+    .with_request(:discard(name))
+    .has_evidence_of(sheet.with_request(:discard(name)).with_request(request))
+
+  if request is :discard(other) { removals_commute(sheet.standing, name, other) }
+}
+
+proof fn removals_commute(reports: [Report], a: Text, b: Text) {
+  claim identical(
+    reports.filter(report => report.name != a).filter(report => report.name != b),
+    reports.filter(report => report.name != b).filter(report => report.name != a),
+  )
+
+  if reports.last() is some(last) {
+    earlier = reports[..reports.size - 1]
+    removals_commute(earlier, a, b)
+    prove identical(reports, earlier + [last])
+  }
+}
+
+proof fn evidence_stays_alike(a: Worksheet, b: Worksheet, requests: [Request]) {
+  require a.has_evidence_of(b)
+  claim a.with_requests(requests).has_evidence_of(b.with_requests(requests))
+}
+
+proof fn rankings_agree(
+  a: Worksheet,
+  b: Worksheet,
+  first: Session,
+  second: Session,
+  catalog: Catalog,
+) {
+  require a.has_evidence_of(b) and first.priors == second.priors
+  require a.is_held_by(first, catalog) and b.is_held_by(second, catalog)
+  claim if first.ranking() returns one and second.ranking() returns other { one == other }
+
+  prove identical(a.entries(catalog), b.entries(catalog))
+  prove every i, finding in first.findings {
+    identical(entry_of(finding), entry_of(second.findings[i]))
+  }
+
+  prove identical(first.findings, second.findings)
+
+  session.ranking_follows_evidence(first, second)
+}
