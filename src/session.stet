@@ -179,11 +179,6 @@ pub proof fn ranking_follows_evidence(a: Session, b: Session) {
   claim if a.ranking() returns first and b.ranking() returns second { first == second }
 
   filter_same(a.priors, prior => a.tried.has(prior.fault), prior => b.tried.has(prior.fault))
-  filter_same(
-    a.priors,
-    prior => not a.tried.has(prior.fault),
-    prior => not b.tried.has(prior.fault),
-  )
   prove identical(a.untried(), b.untried())
   size = a.untried().size
   if a.ranking() returns first and b.ranking() returns second {

@@ -138,13 +138,6 @@ pub proof fn results_agree(sheet: Worksheet, session: Session, name: Str, catalo
   require sheet.is_held_by(session, catalog)
   claim sheet.has_result(name) == session.findings.any(finding => finding.test_name == name)
   claim if sheet.has_result(name) { catalog.tests.has(name) }
-
-  entries = sheet.entries(catalog)
-  prove session.findings.size == sheet.symptoms.size + sheet.standing.size
-  prove every i, finding in session.findings { identical(entry_of(finding), entries[i]) }
-  prove every i, report in sheet.standing {
-    identical(entry_of(session.findings[sheet.symptoms.size + i]), report.entry(catalog))
-  }
 }
 
 // Taking a test's finding out of a session does just what `discard` does to the worksheet.
@@ -156,7 +149,6 @@ pub proof fn discards_agree(sheet: Worksheet, findings: [Finding], name: Text, c
   symptoms = sheet.symptoms.map(symptom => symptom_entry(symptom, catalog))
   results = sheet.standing.map(report => report.entry(catalog))
   filter_join(symptoms, results, entry => entry.test_name != name)
-  filter_all(symptoms, entry => entry.test_name != name)
   prove identical(
     results.filter(entry => entry.test_name != name),
     sheet.standing.filter(report => report.name != name).map(report => report.entry(catalog)),
@@ -280,8 +272,6 @@ proof fn discard_undoes_report(
       name,
       latest,
     )
-  } else {
-    filter_all(sheet.standing, report => report.name != name)
   }
 }
 
@@ -304,7 +294,6 @@ proof fn removals_commute(reports: [Report], a: Text, b: Text) {
   if reports.last() is some(last) {
     earlier = reports[..reports.size - 1]
     removals_commute(earlier, a, b)
-    prove identical(reports, earlier + [last])
   }
 }
 
@@ -323,13 +312,6 @@ proof fn rankings_agree(
   require a.has_evidence_of(b) and first.priors == second.priors
   require a.is_held_by(first, catalog) and b.is_held_by(second, catalog)
   claim if first.ranking() returns one and second.ranking() returns other { one == other }
-
-  prove identical(a.entries(catalog), b.entries(catalog))
-  prove every i, finding in first.findings {
-    identical(entry_of(finding), entry_of(second.findings[i]))
-  }
-
-  prove identical(first.findings, second.findings)
 
   session.ranking_follows_evidence(first, second)
 }
