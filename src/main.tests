@@ -230,6 +230,21 @@ test "the example catalog leads to the spark plugs after a new coil, as README.m
   })
 }
 
+test "the example catalog recovers from a bad spark check, as README.md shows" with scenarios {
+  with_server(example_catalog, () => {
+    _ = send("ann", "open petrol-hatchback 60 rough-idle\nresult spark-check fail")
+    expect send("ann", "discard spark-check")[..6] == [
+      "left 50",
+      "next plug-inspection 20 0.618442",
+      "fix ignition-coil 30 142.6",
+      "do test 1.6",
+      "fault spark-plugs 0.3099",
+      "fault ignition-coil 0.2744",
+    ]
+    expect send("ann", "result spark-check pass")[0] == "left 40"
+  })
+}
+
 test "a symptom that's named twice is weighed once" with scenarios {
   with_server(() => {
     expect send("ann", "open van 20 dim clicks dim")[1..]
