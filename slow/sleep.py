@@ -2,6 +2,7 @@
 # Puts clients of the built server to sleep, by having Linux drop every packet that's sent to them.
 # A scene can't show this, since its network drops a machine that's cut off whatever the socket's
 # options are. After `stet build`, run it from the project's top, as `slow/sleep.py tmp/main`.
+import contextlib
 import ctypes
 import socket
 import struct
@@ -74,7 +75,43 @@ def session_may_be_abandoned_meanwhile(port):
     assert repairs(port) == []
 
 
-TRIALS = [session_goes_on, session_may_be_abandoned_meanwhile]
+# To the server, this is the same as a reply that arrived but whose acknowledgment was lost. Linux
+# would give up on it after about 16 minutes.
+def session_outlasts_an_unacknowledged_reply(port):
+    laptop = Laptop(port)
+    laptop.ask(OPENING)
+    laptop.socket.setsockopt(socket.IPPROTO_TCP, socket.TCP_USER_TIMEOUT, 3_600_000)  # its own side
+    laptop.fall_asleep()
+    laptop.send("result battery-load fail")
+    laptop.wake_after(18)
+    assert laptop.reply()[0] == "left 25"
+    assert laptop.ask("confirm battery") == ["confirmed diesel-van battery", "ok"]
+
+
+def no_session_lasts_9_minutes(port):
+    laptop = Laptop(port)
+    laptop.ask("catalog")
+    laptop.fall_asleep()
+    laptop.wake_after(9)
+    assert laptop.ask(OPENING)[-1] == "ok"
+
+
+def no_session_ends_within_11_minutes(port):
+    laptop = Laptop(port)
+    laptop.ask("catalog")
+    laptop.fall_asleep()
+    laptop.wake_after(11)
+    with contextlib.suppress(ConnectionError):
+        assert not laptop.ask(OPENING)
+
+
+TRIALS = [
+    session_goes_on,
+    session_may_be_abandoned_meanwhile,
+    session_outlasts_an_unacknowledged_reply,
+    no_session_lasts_9_minutes,
+    no_session_ends_within_11_minutes,
+]
 
 
 # Runs a trial on a server of its own, and returns whether it passed.
