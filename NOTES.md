@@ -26,6 +26,7 @@
     minute.
 11. A result that I've discarded has no effect on the probabilities that I'm shown.
 12. Every result that's accepted costs its test's minutes, and discarding gives none back.
+13. My open session is never ended because my machine slept for less than 72 hours between requests.
 
 ## Other rules
 - A dropped session is never picked up again. It ends for good with its connection, or with a
@@ -61,7 +62,7 @@
 - A budget is 0 to 1,000,000 minutes, and a line is at most 16 KB. Blank lines are ignored.
 - A line that isn't a command, or is too long, closes the connection unless a session is open.
 - A silent connection is closed after 72 hours if it has a session. Without one, it's closed after
-  10 minutes, or sooner if the server is full.
+  10 minutes, or sooner if the server is full. Both hold whether or not its machine can be reached.
 - A full server with no such connection to close tells a newcomer `error full`. It never closes an
   open session to make room.
 - A request that needs the saved counts waits 20 seconds in all for a stalled disk, and then gets an

@@ -1,5 +1,6 @@
 // Handles one connection: it reads each line, has it carried out, and sends the reply.
 import net
+import sockets { Sockets }
 import server/listener
 import ./catalog { Catalog }
 import ./commands { Technician }
@@ -20,6 +21,7 @@ pub const options: listener.Options = listener.Options {
 pub fn handle_connection(edit connection: listener.Connection, catalog: Catalog) {
   claim never uses listener.Connection.send except [serve_request]
 
+  allow_sleep(connection.socket)
   var technician = Technician()
   loop {
     is_in_session = technician.has_session()
@@ -33,6 +35,14 @@ pub fn handle_connection(edit connection: listener.Connection, catalog: Catalog)
 
     if serve_request(edit connection, edit technician, catalog) is :close { return }
   }
+}
+
+// By itself, TCP drops a machine that doesn't answer its probes, or whose acknowledgment of the
+// last reply was lost. This leaves it to the idle timeouts to say when a machine has gone. An
+// option only fails where it doesn't apply, as on a Unix socket or one that has just been reset.
+fn allow_sleep(socket: net.Conn) {
+  _ = Sockets.set_option(socket, :keepalive_idle, :time(0s))  // no probes
+  _ = Sockets.set_option(socket, :user_timeout, :time(idle_timeout_in_session))
 }
 
 type Next = carry_on | close
