@@ -1,7 +1,7 @@
 import ./catalog { StartingCount }
 
 fn odds(given: [(Name, Percent)], otherwise: Percent) -> Odds {
-  Odds { given: Map.of_pairs(given), otherwise }
+  Odds { given: Frozen.of(Map.of_pairs(given)), otherwise }
 }
 
 fn priors(counts: [Int]) -> List<Prior> {

@@ -31,8 +31,8 @@ fn times_each_fault(repair_minutes: Map<Name, Cost>?, faults: Map<Name, Starting
 }
 
 // How often a symptom appears or a test fails, with each of the faults that are listed and with any
-// other.
-pub data Odds { given: Map<Name, Percent>, otherwise: Percent }
+// other. `given` is Frozen so that a session's findings share it with the catalog.
+pub data Odds { given: Frozen<Map<Name, Percent>>, otherwise: Percent }
 
 pub fn Odds.percent(self, fault: Str) -> Percent { @given.get(fault) else @otherwise }
 

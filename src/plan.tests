@@ -12,7 +12,7 @@ fn plan(faults: [(Int, Cost)], findings: [Finding] = []) -> Plan {
 
 fn odds(percents: [Percent]) -> Odds {
   given: List<(Name, Percent)> = List.filled_by(percents.size, i => ("f{i}", percents[i]))
-  Odds { given: Map.of_pairs(given), otherwise: 50 }
+  Odds { given: Frozen.of(Map.of_pairs(given)), otherwise: 50 }
 }
 
 fn seen(percents: [Percent]) -> Finding { Finding { odds: odds(percents), is_present: true } }

@@ -98,7 +98,7 @@ test "faults that were tried come last, in the catalog's order, and the last can
 }
 
 test "the faults that remain keep their proportions, however unlikely they were" {
-  sign = Odds { given: Map.of_pairs([("pump", 99)]), otherwise: 1 }
+  sign = Odds { given: Frozen.of(Map.of_pairs([("pump", 99)])), otherwise: 1 }
   var session = Session(van(60).priors, List.filled(500, sign), 60)
   expect session.shown() == "pump 1.0000, battery 0.0000, starter 0.0000"
   expect session.next_name() == "none"
@@ -109,7 +109,7 @@ test "the faults that remain keep their proportions, however unlikely they were"
 }
 
 test "a fault that was tried is listed below one that's only shown as 0" {
-  sign = Odds { given: Map.of_pairs([("pump", 1)]), otherwise: 99 }
+  sign = Odds { given: Frozen.of(Map.of_pairs([("pump", 1)])), otherwise: 99 }
   var session = Session(van(60).priors, List.filled(500, sign), 60)
   session.rule_out("battery")
   expect session.shown() == "starter 1.0000, pump 0.0000, battery 0.0000"
