@@ -96,8 +96,10 @@ fn serve_request(
     protocol.error_line(refusal)
   }
 
+  next: Next = if request is :quit { :close } else { :carry_on }
+  _ = take request  // A long line's words are large, and the client may be slow to read.
   send_now(edit connection, reply)
-  if request is :quit { :close } else { :carry_on }
+  next
 }
 
 // By itself, `send` holds a reply back if more requests have already arrived.
