@@ -27,6 +27,7 @@
 11. A result that I've discarded has no effect on the probabilities that I'm shown.
 12. Every result that's accepted costs its test's minutes, and discarding gives none back.
 13. My open session is never ended because my machine slept for less than 72 hours between requests.
+14. Lack of memory never ends my open session. If there's no room for me, I'm told `error full`.
 
 ## Other rules
 - A dropped session is never picked up again. It ends for good with its connection, or with a
@@ -65,5 +66,7 @@
   10 minutes, or sooner if the server is full. Both hold whether or not its machine can be reached.
 - A full server with no such connection to close tells a newcomer `error full`. It never closes an
   open session to make room.
+- If the repairs since startup have taken up the room, connections without a session aren't closed
+  early. One that gets `error full` at `open` stays connected, and may try again.
 - A request that needs the saved counts waits 20 seconds in all for a stalled disk, and then gets an
   error. `result`, `discard`, `tried`, `catalog` and `quit` never wait for the disk.

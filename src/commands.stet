@@ -7,6 +7,7 @@ import ./catalog { Catalog, Model }
 import ./history { Repair }
 import ./keeper { Admission }
 import ./protocol { Refusal, Request }
+import ./room
 import ./session { Budget, Outcome, Session }
 import ./session_id
 import ./worksheet { Worksheet }
@@ -155,6 +156,10 @@ pub fn Technician.answer(edit self, request: Request, catalog: Catalog) -> Text 
     }
   }
 
+  // **A session only opens if there's room, and none that's open is told that the server is full.**
+  claim before keeper.admit(_) { room.has_space returned true }
+  claim if (old self).has_session() { never fails :full }
+
   // Every id that's issued passes its check.
   claim if succeeds and request is :open(_, _, _) {
     @job is some(job) and session_id.kind(job.admission.session) is :checked
@@ -194,6 +199,7 @@ fn Technician.open(
 
   if @has_session() { fail Refusal.session_open }
   odds = symptoms.map(name => catalog.symptoms.get(name) else fail Refusal.unknown_symptom)
+  if not room.has_space() { fail Refusal.full }  // Each session may add to the history.
   session = Session(priors(find_model(model, catalog), repair_counts(model, catalog)), odds, budget)
   spec sheet = @worksheet.with_request(:open(model, budget, symptoms))
   proof worksheet.symptoms_agree(sheet, session.findings, catalog)

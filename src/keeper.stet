@@ -7,6 +7,7 @@ import error
 import uuid { Uuid }
 import server/mailbox
 import ./history { Confirmation, Repair }
+import ./room { Room }
 import ./session_id
 import ./storage
 
@@ -134,6 +135,7 @@ fn Keeper.confirm(edit self, session: Uuid, fault: Str) -> Repair? {
   // An earlier try may have gone through after its caller stopped waiting.
   model = @open_models.get(session) else return storage.repair_of(session)
   repair = storage.save(Confirmation { session, repair: Repair { model, fault } })
+  Room.add_repair(repair)
   @open_models.swap_remove(session)
   repair
 }

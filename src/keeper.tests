@@ -21,7 +21,7 @@ fn run_and_log() {
 
 fn main() {
   catalog = json.decode<Catalog>(small_catalog)
-  with Saved = state_machine.new(), Inbox = mailbox.new() {
+  with Saved = state_machine.new(), Inbox = mailbox.new(), Room = room.new(catalog) {
     storage.run("data", () => {
       _ = listener.serve(
         "127.0.0.1",

@@ -11,6 +11,7 @@ import server/state_machine
 import ./catalog { Catalog }
 import ./commands
 import ./keeper { Inbox }
+import ./room { Room }
 import ./storage { Saved }
 import ./talk
 
@@ -43,7 +44,7 @@ fn serve(address: net.Address, limits: listener.Options, catalog: Catalog) {
   has_listened = listener.serve(
     address.host,
     address.port,
-    limits,
+    room.fit(limits),
     port => Console.line("listening on {address.line_with_port(port)}"),
     connection => talk.handle_connection(edit connection, catalog),
     talk.send_goodbye,
@@ -61,7 +62,7 @@ fn run(limits: listener.Options) {
   options = cli.read<Options>("chooser")
   catalog = read_catalog(options.catalog.path())
   folder: Path = options.data?.path() else "data"
-  with Saved = state_machine.new(), Inbox = mailbox.new() {
+  with Saved = state_machine.new(), Inbox = mailbox.new(), Room = room.new(catalog) {
     storage.run(folder, () => serve(options.listen, limits, catalog))
   }
 }

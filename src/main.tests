@@ -1,4 +1,5 @@
 // These tests run the real main on a simulated network, disk and clock.
+import runtime
 import tasks
 import uuid { Uuid }
 import server/scenarios {
@@ -374,6 +375,18 @@ test "a full server makes room by closing an idle connection that has no session
     expect send("newcomer", "open van 60").last() == "ok"
     expect is_closed("idler")
     for name in ["ann", "bo"] { expect send(name, "result volts pass").last() == "ok" }
+  })
+}
+
+test "a server with no memory for a session tells each newcomer that it's full" with scenarios {
+  with_server(() => {
+    runtime.simulate_memory_shortage(true)
+    start([])
+    for name in ["ann", "bo"] {
+      reply = write_bytes(name, "open van 60\n", 1m)
+      expect reply.bytes().utf8_lossy() == "error full the server has too many connections\n"
+      expect reply.is_closed()
+    }
   })
 }
 

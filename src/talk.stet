@@ -5,6 +5,7 @@ import server/listener
 import ./catalog { Catalog }
 import ./commands { Technician }
 import ./protocol { Refusal, Request }
+import ./room { Room }
 
 const max_line_size = 16 << 10
 
@@ -15,11 +16,16 @@ pub const options: listener.Options = listener.Options {
   idle_timeout: 10m,
   drain_timeout: 3400ms,  // A shutdown_timeout would also cut short the history's last snapshot.
   files_per_connection: 0,
-  memory_per_connection: 64 << 10,
 }
 
 pub fn handle_connection(edit connection: listener.Connection, catalog: Catalog) {
   claim never uses listener.Connection.send except [serve_request]
+
+  // Nothing is read from a connection that there was no room for.
+  claim before serve_request(_, _, _) { room.has_space returned true }
+
+  _place = Room.enter()
+  if not room.has_space() { fail listener.EndReason.full }
 
   allow_sleep(connection.socket)
   var technician = Technician()

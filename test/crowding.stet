@@ -8,12 +8,12 @@ import ./support/limited { ask, connect, expect_reply, gets_session, members, se
 // Each catalog is large in a way of its own. Every symptom and test names every fault.
 table Shape | models: Int | faults: Int | symptoms: Int | tests: Int | name_size: Int
     | is_timed: Bool {
-  small         | 1     | 4     | 2     | 2   | 5  | true
-  many_faults   | 1     | 1_000 | 2     | 2   | 5  | false
-  long_names    | 1     | 400   | 4     | 4   | 64 | true
-  many_symptoms | 1     | 20    | 2_500 | 2   | 5  | true
-  many_tests    | 1     | 4     | 2     | 200 | 64 | true
-  many_models   | 2_000 | 2     | 2     | 2   | 64 | false
+  small         | 1     | 4   | 2     | 2   | 5  | true
+  many_faults   | 1     | 600 | 2     | 2   | 5  | false
+  long_names    | 1     | 200 | 4     | 4   | 64 | true
+  many_symptoms | 1     | 10  | 2_000 | 2   | 5  | true
+  many_tests    | 1     | 4   | 2     | 200 | 64 | true
+  many_models   | 2_000 | 2   | 2     | 2   | 64 | false
 }
 
 fn Shape.word(self, kind: Str, i: Int) -> Text { kind + i.zero_pad(@name_size - 1) }
@@ -65,7 +65,7 @@ fn Shape.flood(self, client: net.Conn) {
   words = List.filled_by(4_000, i => i.hex(3)).join(" ")
   queries = ["priors {@word("m", 0)}", "catalog"]
   repeats = (100 << 10).ceil_div(queries.sum(query => ask(client, query).size))
-  rounds = 6
+  rounds = 5
   batch = ("{queries.join("\n")}\n".repeat(repeats) + "open van 1 {words}\n").repeat(rounds)
   last_reply = ask(client, "tried")
   _ = tasks.all(
@@ -104,6 +104,7 @@ fn outlast_a_growing_history() {
       if not gets_session(busy, shape.opening()) { break }
     }
 
+    if gets_session(connect(), shape.opening()) { panic("the server wasn't full") }
     shape.finish(clients)
 
     clients.clear()
@@ -115,7 +116,7 @@ fn outlast_a_growing_history() {
 fn main() {
   for shape in Shape.all {
     Log.line("serving {shape.name}")
-    serve(shape.catalog(), "24M", () => shape.finish(shape.crowd()))
+    serve(shape.catalog(), "16M", () => shape.finish(shape.crowd()))
   }
 
   outlast_a_growing_history()
