@@ -1,4 +1,5 @@
 // These tests run the real main on a simulated network, disk and clock.
+import io
 import runtime
 import tasks
 import uuid { Uuid }
@@ -48,9 +49,12 @@ test "the catalog lists the models, the symptoms and the tests" with scenarios {
 
 fn expect_bad_catalog(text: Str, complaint: Str) {
   scenarios.run(main, autostart: false, files: [("catalog.json", text.bytes)], () => {
-    result = run_command("--listen 127.0.0.1:8090 --catalog catalog.json")
+    result = run_command("--listen 127.0.0.1:8090 --catalog catalog.json --data repairs")
     expect result.exit_code == 2
-    expect result.stderr.contains(complaint)
+    expect result.stderr.contains(complaint) and result.stdout == ""
+    scenarios.main_host().run_function(() => {
+      expect io.exists("catalog.json") and not io.exists("repairs")
+    })
   })
 }
 
@@ -81,6 +85,35 @@ test "a mistake in a model's repair times stops the server from starting" with s
   )
   right = `{"pump": 120, "filter": 20, "relay": 10}`
   expect_bad_catalog(repair_catalog.utf8_lossy().replace(right, wrong), complaint)
+}
+
+// The example catalog, with one change to the faults of diesel-van.
+fn with_van_faults(right: Str, wrong: Str) -> Text {
+  text = example_catalog.utf8_lossy()
+  start_at = text.find_bytes("diesel-van") else panic("there's no van")
+  end_at = text.find_bytes("symptoms") else panic("there are no symptoms")
+  "{text[..start_at]}{text[start_at..end_at].replace(right, wrong)}{text[end_at..]}"
+}
+
+test "a fault that's misspelled in just one model stops the server from starting" with scenarios {
+  expect_bad_catalog(with_van_faults("battery", "batery"), "diesel-van has the fault batery")
+}
+
+test "a catch-all fault is allowed once a symptom names it" with scenarios {
+  catalog = with_van_faults(`"head-gasket": 2`, `"head-gasket": 2, "other": 10`)
+  expect_bad_catalog(catalog, "diesel-van has the fault other")
+  expect_bad_catalog(catalog, "name it under any `given`, with the same percentage as `otherwise`")
+
+  with_server(catalog.replace(`"alternator": 35`, `"alternator": 35, "other": 2`), () => {
+    reply = send("ann", "open diesel-van 30 no-crank dim-lights")
+    expect reply[2..4] == ["next charging-voltage 5 0.475894", "fault battery 0.7041"]
+    expect reply[7] == "fault other 0.0006"
+  })
+}
+
+test "a fault that's misspelled in its only model is reported as missing from it" with scenarios {
+  catalog = with_van_faults("glow-plugs", "glow-plug")
+  expect_bad_catalog(catalog, "no model has the fault glow-plugs")
 }
 
 test "quit, a line that isn't a command and an overlong line each close the connection"
