@@ -41,6 +41,18 @@ pub data Test { minutes: Cost, failure: Odds }
 pub data Catalog { models: Map<Name, Model>, symptoms: Map<Name, Odds>, tests: Map<Name, Test> }
 pub Catalog is Json
 
+// Whether some symptom or test has this fault under `given`.
+pub spec fn Catalog.names(self, fault: Str) -> Bool {
+  @symptoms.values().any(odds => odds.given.has(fault))
+    or @tests.values().any(entry => entry.failure.given.has(fault))
+}
+
+pub spec fn Catalog.names_every_fault(self) -> Bool {
+  every _, model in @models {
+    every fault, _ in model.faults { @names(fault) }
+  }
+}
+
 // Finds a fault that has odds but belongs to no model. That's likely to be a misspelling, which
 // would silently give the real fault the wrong odds.
 pub fn Catalog.stray_fault(self) -> Text? {

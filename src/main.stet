@@ -32,6 +32,8 @@ data Options is cli.Cli {
 }
 
 fn read_catalog(file: Path) -> Catalog {
+  claim if succeeds { result.names_every_fault() }
+
   catalog = settings.json_file<Catalog>(file)
   if catalog.stray_fault() is some(fault) {
     fail config.invalid("--catalog", "no model has the fault {fault}")
@@ -41,6 +43,9 @@ fn read_catalog(file: Path) -> Catalog {
 }
 
 fn serve(address: net.Address, limits: listener.Options, catalog: Catalog) {
+  // **The server never starts with a fault that no symptom or test names.**
+  proved require catalog.names_every_fault()
+
   has_listened = listener.serve(
     address.host,
     address.port,
