@@ -28,6 +28,7 @@
 12. Every result that's accepted costs its test's minutes, and discarding gives none back.
 13. My open session is never ended because my machine slept for less than 72 hours between requests.
 14. Lack of memory never ends my open session. If there's no room for me, I'm told `error full`.
+15. The server never starts with a fault that no symptom or test names.
 
 ## Other rules
 - A dropped session is never picked up again. It ends for good with its connection, or with a

@@ -59,11 +59,49 @@ pub fn Catalog.stray_fault(self) -> Text? {
   var faults = Set<Name>()
   for _, model in @models { faults.extend(model.faults.keys()) }
 
-  for odds in @symptoms.values() + @tests.map((_, entry) => entry.failure) {
+  for odds in @all_odds() {
     for fault, _ in odds.given {
       if not faults.has(fault) { return fault }
     }
   }
 
   none
+}
+
+// Finds the first model and fault that no symptom or test names. That's likely to be a misspelling
+// too, which `stray_fault` misses if another model has the right name.
+pub fn Catalog.unnamed_fault(self) -> (Text, Text)? {
+  claim (result is none) == @names_every_fault()
+  claim if result is some((name, fault)) {
+    @models.get(name) is some(model) and model.faults.has(fault) and not @names(fault)
+  }
+
+  named = @named_faults()
+  for name, model in @models {
+    for fault, _ in model.faults {
+      if not named.has(fault) { return (name, fault) }
+    }
+  }
+
+  none
+}
+
+fn Catalog.named_faults(self) -> Set<Name> {
+  claim every fault: Text { result.has(fault) == @names(fault) }
+
+  var named = Set<Name>()
+  all_odds = @all_odds()
+  for at, odds in all_odds {
+    invariant every fault: Text {
+      named.has(fault) == all_odds[..at].any(earlier => earlier.given.has(fault))
+    }
+
+    named.extend(odds.given.keys())
+  }
+
+  named
+}
+
+fn Catalog.all_odds(self) -> List<Odds> {
+  @symptoms.values() + @tests.values().map(entry => entry.failure)
 }

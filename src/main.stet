@@ -39,13 +39,17 @@ fn read_catalog(file: Path) -> Catalog {
     fail config.invalid("--catalog", "no model has the fault {fault}")
   }
 
+  if catalog.unnamed_fault() is some((model, fault)) {
+    fail config.invalid(
+      "--catalog",
+      "the model {model} has the fault {fault}, which no symptom or test names. If it's meant as a catch-all, name it under any `given`, with the same percentage as `otherwise`",
+    )
+  }
+
   catalog
 }
 
 fn serve(address: net.Address, limits: listener.Options, catalog: Catalog) {
-  // **The server never starts with a fault that no symptom or test names.**
-  proved require catalog.names_every_fault()
-
   has_listened = listener.serve(
     address.host,
     address.port,
@@ -63,6 +67,9 @@ fn serve(address: net.Address, limits: listener.Options, catalog: Catalog) {
 fn main() { run(talk.options) }
 
 fn run(limits: listener.Options) {
+  // **The server never starts with a fault that no symptom or test names.**
+  claim before storage.run(_, _) { last read_catalog returned read and read.names_every_fault() }
+
   system.private_file_modes()  // so that this machine's other users can't read what it saves
   options = cli.read<Options>("chooser")
   catalog = read_catalog(options.catalog.path())

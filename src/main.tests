@@ -99,6 +99,13 @@ test "a fault that's misspelled in just one model stops the server from starting
   expect_bad_catalog(with_van_faults("battery", "batery"), "diesel-van has the fault batery")
 }
 
+test "of several faults that nothing names, the first in the catalog is reported" with scenarios {
+  catalog = small_catalog.utf8_lossy()
+    .replace(`"battery": 1, "motor": 1`, `"wheel": 1, "battery": 1, "axle": 1`)
+    .replace(`"truck"`, `"bus": {"faults": {"axle": 1}}, "truck"`)
+  expect_bad_catalog(catalog, "cart has the fault wheel,")
+}
+
 test "a catch-all fault is allowed once a symptom names it" with scenarios {
   catalog = with_van_faults(`"head-gasket": 2`, `"head-gasket": 2, "other": 10`)
   expect_bad_catalog(catalog, "diesel-van has the fault other")
@@ -480,8 +487,8 @@ fn change_catalog(catalog: [u8]) {
 }
 
 // It has no cart and no pump, and the van's other faults have changed places.
-const reduced_catalog =
-  `{"models": {"van": {"faults": {"starter": 1, "battery": 2}}},` + `"symptoms": {}, "tests": {}}`
+const reduced_catalog = `{"models": {"van": {"faults": {"starter": 1, "battery": 2}}},`
+  + `"symptoms": {"noise": {"given": {"starter": 5, "battery": 5}, "otherwise": 5}}, "tests": {}}`
 
 test "the counts of a model or fault that leaves the catalog come back with it" with scenarios {
   with_server(() => {
@@ -690,7 +697,7 @@ test "a test is advised only if its saving is shown as more than 0.0" with scena
   (minutes, action) = each((96, "do fix"), (100, "do fix"), (104, "do fix"), (106, "do test 0.1"))
   catalog = `{"models": {"van": {"faults": {"a": 1, "b": 1},`
     + `"repair_minutes": {"a": MINUTES, "b": MINUTES}}}, "symptoms": {},`
-    + `"tests": {"t": {"minutes": 1, "failure": {"given": {"a": 51}, "otherwise": 49}}}}`
+    + `"tests": {"t": {"minutes": 1, "failure": {"given": {"a": 51, "b": 49}, "otherwise": 49}}}}`
   with_server(catalog.replace("MINUTES", "{minutes}"), () => {
     expect send("ann", "open van 30")[4] == action
   })

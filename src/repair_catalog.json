@@ -12,7 +12,7 @@
   },
   "symptoms": {"stalls": {"given": {"pump": 90}, "otherwise": 10}},
   "tests": {
-    "pressure": {"minutes": 5, "failure": {"given": {"pump": 95}, "otherwise": 5}},
+    "pressure": {"minutes": 5, "failure": {"given": {"pump": 95, "filter": 5}, "otherwise": 5}},
     "click": {"minutes": 4, "failure": {"given": {"relay": 90}, "otherwise": 10}}
   }
 }

@@ -9,7 +9,7 @@
   },
   "symptoms": {
     "clicks": {"given": {"battery": 40, "starter": 80}, "otherwise": 10},
-    "dim": {"given": {"battery": 90}, "otherwise": 10}
+    "dim": {"given": {"battery": 90, "motor": 10}, "otherwise": 10}
   },
   "tests": {
     "volts": {"minutes": 5, "failure": {"given": {"battery": 90}, "otherwise": 10}},
