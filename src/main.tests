@@ -1442,6 +1442,18 @@ test "a reply doesn't wait for the requests that were sent after it" with scenar
   })
 }
 
+test "a refusal doesn't stop the later requests of a batch, as README.md warns" with scenarios {
+  with_server(example_catalog, () => {
+    batch = "open petrol-hatchback 30\nconfirm thermostatt\nopen diesel-van 30\nconfirm battery"
+    expect send("ann", batch).last_items(4) == [
+      "error unknown_fault the ranking lists this model's faults",
+      "error session_open end this session first",
+      "confirmed petrol-hatchback battery",
+      "ok",
+    ]
+  })
+}
+
 test "a technician who sends repairs in a batch can settle each one after a crash" with scenarios {
   with_server(() => {
     set_disk_fault(:slow(10s))
