@@ -1,11 +1,5 @@
 # Notes
 
-## Open question
-- Should a test be suggested again once its result is discarded? The ticket doesn't say, and its
-  cases fit either answer. Rule 1 and SPEC.md say that a test that has been run is never suggested,
-  so it isn't, even if it would tell the most, or the advice is then `done` and `do fix`. The
-  technician may still take the reading again. To have it suggested, rule 1 would have to change.
-
 ## Rules that must always hold
 1. I'm never told to run a test that I've already run in this session, even if I discarded its
    result.
