@@ -182,6 +182,7 @@ pub proof fn ranking_follows_evidence(a: Session, b: Session) {
   prove identical(a.untried(), b.untried())
   size = a.untried().size
   if a.ranking() returns first and b.ranking() returns second {
+    // The two agree on the faults that are untried, and then on those that were tried.
     prove first[..size] == second[..size]
     prove every ranked in first[size..] { a.tried.has(ranked.fault) }
     prove every ranked in second[size..] { b.tried.has(ranked.fault) }
