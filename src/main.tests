@@ -8,6 +8,10 @@ import server/scenarios {
   start_build, wait, write_bytes, write_bytes_until, write_file,
 }
 import ./plain_shop { Check, Fault, Model, Repair, Report, Symptom, Visit }
+import ./scenes/client {
+  expect_ids_refused, expect_lines, is_closed, learned, open_session, open_van, refusal, send,
+  send_after, send_patiently,
+}
 import ./typing
 
 const small_catalog: [u8] = embed "small_catalog.json"
@@ -15,18 +19,26 @@ const repair_catalog: [u8] = embed "repair_catalog.json"
 const discard_catalog: [u8] = embed "discard_catalog.json"
 const example_catalog: [u8] = embed "../example_catalog.json"
 
-fn with_server(catalog: [u8] = small_catalog, scenario: fn()) {
+const arguments: [Str; 4] = ["--listen", "127.0.0.1:8090", "--catalog", "catalog.json"]
+
+// Starts the server, and runs the scene. `saved` has the paths and contents of any data files.
+pub fn with_server(catalog: [u8] = small_catalog, saved: [(Str, [u8])] = [], scene: fn()) {
+  scenarios.run(main, settings: arguments, files: [("catalog.json", catalog)] + saved, scene)
+}
+
+// The same, with a server that three connections fill.
+pub fn with_room_for_three(scene: fn()) {
   scenarios.run(
-    main,
-    settings: ["--listen", "127.0.0.1:8090", "--catalog", "catalog.json"],
-    files: [("catalog.json", catalog)],
-    scenario,
+    main_for_three,
+    settings: arguments,
+    files: [("catalog.json", small_catalog)],
+    scene,
   )
 }
 
-// Sends a line on the named connection, which stays open, and returns the lines of the reply.
-fn send(connection: Str, line: Str) -> List<Text> {
-  write_bytes(connection, "{line}\n", 1s).bytes().utf8_lossy().lines().map(part => copy part)
+fn main_for_three() -> u8 {
+  run(listener.Options { ..talk.options, max_connections: 3 }) catch _ { return 1 }
+  0
 }
 
 // ## Starting, stopping and connections
@@ -186,13 +198,6 @@ test "a model's priors begin as the catalog has them" with scenarios {
 
 // ## Sessions
 
-// Sends a line that should be refused, and returns the refusal's code.
-fn refusal(connection: Str, line: Str) -> Text {
-  [reply] = send(connection, line) else return "not one line"
-  ["error", code, ..] = reply.words().list() else return "not refused"
-  code
-}
-
 test "each result brings a new suggestion and ranking" with scenarios {
   with_server(() => {
     expect send("ann", "open van 20 clicks")[1..] == [
@@ -325,9 +330,6 @@ test "a session outlasts a night, but a connection without one is closed" with s
   })
 }
 
-// Listens on the connection, without breaking its silence.
-fn is_closed(connection: Str) -> Bool { write_bytes(connection, "", 1s).is_closed() }
-
 test "a connection without a session is closed after 10 minutes of silence" with scenarios {
   lines = each("catalog", "open van 60\nabandon", "open van 60\nconfirm pump", "open boat 60")
   with_server(() => {
@@ -369,20 +371,6 @@ test "a line may have 16 KB, and no part of a longer one is carried out" with sc
 }
 
 // ## A full server
-
-fn main_for_three() -> u8 {
-  run(listener.Options { ..talk.options, max_connections: 3 }) catch _ { return 1 }
-  0
-}
-
-fn with_room_for_three(scenario: fn()) {
-  scenarios.run(
-    main_for_three,
-    settings: ["--listen", "127.0.0.1:8090", "--catalog", "catalog.json"],
-    files: [("catalog.json", small_catalog)],
-    scenario,
-  )
-}
 
 test "a full server refuses newcomers, and closes no open session" with scenarios {
   silence = each(0s, 1m, 71h)
@@ -431,14 +419,6 @@ test "a server with no memory for a session tells each newcomer that it's full" 
 }
 
 // ## Learning
-
-// The model's counts, as in "repairs pump 1".
-fn learned(model: Str) -> List<Text> {
-  lines = send("office", "priors {model}")
-  close("office")
-  expect lines.last() == "ok"
-  lines.filter(line => line.starts_with("repairs "))
-}
 
 test "a confirmed repair adds one count, to that fault of that model" with scenarios {
   with_server(() => {
@@ -616,9 +596,6 @@ test "`tried` doesn't wait for the disk" with scenarios {
 }
 
 // ## Advice on repairs
-
-// Expects these lines, which commas part, and then `ok`.
-fn expect_lines(reply: [Text], lines: Str) { expect reply.join(", ") == "{lines}, ok" }
 
 test "the advice goes from testing to fixing, and on through repairs that didn't cure it"
     with scenarios {
@@ -847,14 +824,6 @@ test "the errors that list the commands name `discard`" with scenarios {
 
 // ## Reconnecting
 
-// Opens a session, and returns its id.
-fn open_session(connection: Str, arguments: Str) -> Text {
-  reply = send(connection, "open {arguments}")
-  reply[0].strip_prefix("session ") else panic("no session was opened")
-}
-
-fn open_van(connection: Str) -> Text { open_session(connection, "van 60") }
-
 test "a technician who missed the reply can learn that the repair counted" with scenarios {
   with_server(() => {
     id = open_van("ann")
@@ -923,18 +892,6 @@ test "a mistyped id isn't taken for a session that didn't count" with scenarios 
   })
 }
 
-// Sends `abandon` with each word, and expects one line that refuses it.
-fn expect_refused(connection: Str, words: [Text]) {
-  for batch in words.chunks(100) {
-    replies = send(connection, batch.map(word => "abandon {word}").join("\n"))
-    expect replies.size == batch.size
-    for i, word in batch {
-      code = if typing.has_form_of_id(word) { "unknown_session" } else { "bad_arguments" }
-      expect replies[i].starts_with("error {code} ")
-    }
-  }
-}
-
 type Fate = open | confirmed | abandoned | dropped
 
 test "every slip in an id is refused and changes nothing, whatever became of its session"
@@ -957,7 +914,7 @@ test "every slip in an id is refused and changes nothing, whatever became of its
       start([])
     }
 
-    for name in ["ann", "bo"] { expect_refused(name, typing.slips(id) + ["hello"]) }
+    for name in ["ann", "bo"] { expect_ids_refused(name, typing.slips(id) + ["hello"]) }
 
     is_open = fate is :open and not has_crashed
     if is_open { expect send("ann", "confirm starter") == confirmed }
@@ -973,7 +930,7 @@ test "every slip in an id is refused and changes nothing, whatever became of its
 
 test "an id that was never issued is refused" (made_up: List<Uuid>) with scenarios {
   with_server(() => {
-    expect_refused("ann", (made_up + [uuid.nil, uuid.max_value]).map(id => "{id}"))
+    expect_ids_refused("ann", (made_up + [uuid.nil, uuid.max_value]).map(id => "{id}"))
   })
 }
 
@@ -983,7 +940,7 @@ test "a session goes on after its id is mistyped, and ids are still known after 
     _ = send("ann", "open diesel-van 30 no-crank\nconfirm starter")
 
     counted = open_session("bo", "diesel-van 30 no-crank")
-    for name in ["bo", "cy"] { expect_refused(name, [with_last_wrong(counted)]) }
+    for name in ["bo", "cy"] { expect_ids_refused(name, [with_last_wrong(counted)]) }
     expect send("bo", "result battery-load pass")[..2]
       == ["left 25", "next charging-voltage 5 0.368854"]
     expect send("bo", "confirm starter") == ["confirmed diesel-van starter", "ok"]
@@ -995,7 +952,7 @@ test "a session goes on after its id is mistyped, and ids are still known after 
       expect send("office", "abandon {dropped}") == ["abandoned", "ok"]
     }
 
-    expect_refused("office", [with_last_wrong(dropped)])
+    expect_ids_refused("office", [with_last_wrong(dropped)])
     expect send("office", "abandon {counted}") == ["confirmed diesel-van starter", "ok"]
   })
 }
@@ -1005,7 +962,7 @@ test "a slip in an id is refused without waiting for the disk" with scenarios {
     id = open_van("ann")
     set_disk_fault(:slow(5m))
     _ = send("ann", "confirm pump")
-    expect_refused("bo", typing.slips(id))
+    expect_ids_refused("bo", typing.slips(id))
   })
 }
 
@@ -1014,23 +971,15 @@ const older_data = embed "older_data/"
 const older_id = "0081eee5-c37c-401d-87f2-c5177a6a8e82"
 
 test "an older id that counted is still answered, and a slip in it is refused" with scenarios {
-  scenarios.run(
-    main,
-    settings: ["--listen", "127.0.0.1:8090", "--catalog", "catalog.json"],
-    files: [
-      ("catalog.json", example_catalog),
-      ("data/state_machine.0", older_data[0].1),
-      ("data/state_machine.1", older_data[1].1),
-    ],
-    () => {
-      expect_refused("ann", typing.slips(older_id))
-      for id in [older_id, older_id.upper_ascii()] {
-        expect send("ann", "abandon {id}") == ["confirmed diesel-van starter", "ok"]
-      }
+  saved = [("data/state_machine.0", older_data[0].1), ("data/state_machine.1", older_data[1].1)]
+  with_server(example_catalog, saved, () => {
+    expect_ids_refused("ann", typing.slips(older_id))
+    for id in [older_id, older_id.upper_ascii()] {
+      expect send("ann", "abandon {id}") == ["confirmed diesel-van starter", "ok"]
+    }
 
-      expect learned("diesel-van") == ["repairs starter 1"]
-    },
-  )
+    expect learned("diesel-van") == ["repairs starter 1"]
+  })
 }
 
 // ## Against a plain model
@@ -1178,7 +1127,7 @@ fn Shop.act(edit self, bay: Bay, action: Action) {
     }
     :mistype(owner, slip) => {
       slips = typing.slips(@bays[Int(owner)].id)
-      expect_refused(bay.name, [slips[slip % slips.size]])
+      expect_ids_refused(bay.name, [slips[slip % slips.size]])
     }
     :hang_up => {
       _ = write_bytes(bay.name, "confirm battery", 1s)  // The line never ends.
@@ -1340,10 +1289,6 @@ test "whatever fails, a session counts exactly if its technician is told so" wit
   })
 }
 
-fn send_patiently(connection: Str, line: Str) -> Text {
-  write_bytes(connection, "{line}\n", 1m).bytes().utf8_lossy()
-}
-
 test "on a full disk, diagnosis goes on, and a repair can be confirmed later" with scenarios {
   with_server(() => {
     _ = open_van("ann")
@@ -1372,14 +1317,6 @@ test "a repair that's confirmed again after a stalled disk counts once" with sce
     expect send("ann", line) == ["confirmed van pump", "ok"]
     expect learned("van") == ["repairs pump 1"]
   })
-}
-
-// Sends a line after a pause, and returns the reply and how many whole seconds it took.
-fn send_after(pause: Duration, connection: Str, line: Str) -> (Text, Int) {
-  wait(pause)
-  sent = checkpoint().at
-  reply = send_patiently(connection, line)
-  (reply, (checkpoint().at - sent) / 1000)
 }
 
 test "a session's ending is answered without waiting for later saves" with scenarios {
