@@ -1,6 +1,4 @@
 // These tests run the real main on a simulated network, disk and clock.
-import io
-import runtime
 import tasks
 import uuid { Uuid }
 import server/scenarios {
@@ -14,12 +12,12 @@ import ./scenes/client {
 }
 import ./typing
 
-const small_catalog: [u8] = embed "small_catalog.json"
-const repair_catalog: [u8] = embed "repair_catalog.json"
-const discard_catalog: [u8] = embed "discard_catalog.json"
-const example_catalog: [u8] = embed "../example_catalog.json"
+pub const small_catalog: [u8] = embed "small_catalog.json"
+pub const repair_catalog: [u8] = embed "repair_catalog.json"
+pub const discard_catalog: [u8] = embed "discard_catalog.json"
+pub const example_catalog: [u8] = embed "../example_catalog.json"
 
-const arguments: [Str; 4] = ["--listen", "127.0.0.1:8090", "--catalog", "catalog.json"]
+pub const arguments: [Str; 4] = ["--listen", "127.0.0.1:8090", "--catalog", "catalog.json"]
 
 // Starts the server, and runs the scene. `saved` has the paths and contents of any data files.
 pub fn with_server(catalog: [u8] = small_catalog, saved: [(Str, [u8])] = [], scene: fn()) {
@@ -34,6 +32,11 @@ pub fn with_room_for_three(scene: fn()) {
     files: [("catalog.json", small_catalog)],
     scene,
   )
+}
+
+// Leaves it to the scene to start the server.
+pub fn with_server_stopped(catalog: [u8], scene: fn()) {
+  scenarios.run(main, autostart: false, files: [("catalog.json", catalog)], scene)
 }
 
 fn main_for_three() -> u8 {
@@ -56,133 +59,6 @@ test "the catalog lists the models, the symptoms and the tests" with scenarios {
       "test pressure 30",
       "ok",
     ]
-  })
-}
-
-fn expect_bad_catalog(text: Str, complaint: Str) {
-  scenarios.run(main, autostart: false, files: [("catalog.json", text.bytes)], () => {
-    result = run_command("--listen 127.0.0.1:8090 --catalog catalog.json --data repairs")
-    expect result.exit_code == 2
-    expect result.stderr.contains(complaint) and result.stdout == ""
-    scenarios.main_host().run_function(() => {
-      expect io.exists("catalog.json") and not io.exists("repairs")
-    })
-  })
-}
-
-test "a catalog with a mistake stops the server from starting" with scenarios {
-  (right, wrong, complaint) = each(
-    (`"pump": 99`, `"pmup": 99`, "no model has the fault"),
-    (`"starter": 80`, `"startr": 80`, "no model has the fault"),
-    (`"pump": 99`, `"pump": 100`, "1 to 99"),
-    (`"minutes": 5`, `"minutes": 0`, "minutes"),
-    (`"battery": 1, "motor": 1`, "", "can't be empty"),
-    (`"van"`, `"big van"`, "letters"),
-    (`"draw"`, `"volts"`, "appears twice"),
-  )
-  expect_bad_catalog(small_catalog.utf8_lossy().replace(right, wrong), complaint)
-}
-
-test "a mistake in a model's repair times stops the server from starting" with scenarios {
-  (wrong, complaint) = each(
-    (`{"pump": 120, "filter": 20}`, "each of the model's faults"),
-    (`{"pump": 120, "filter": 20, "relay": 10, "wheel": 5}`, "each of the model's faults"),
-    (`{"pump": 120, "filter": 20, "wheel": 5}`, "each of the model's faults"),
-    (`{}`, "each of the model's faults"),
-    (`null`, "repair_minutes"),
-    (`{"pump": 0, "filter": 20, "relay": 10}`, "1 to 1000000"),
-    (`{"pump": 1000001, "filter": 20, "relay": 10}`, "1 to 1000000"),
-    (`{"pump": 1.5, "filter": 20, "relay": 10}`, "whole number"),
-    (`{"pump": 120, "pump": 20, "relay": 10}`, "appears twice"),
-  )
-  right = `{"pump": 120, "filter": 20, "relay": 10}`
-  expect_bad_catalog(repair_catalog.utf8_lossy().replace(right, wrong), complaint)
-}
-
-// The example catalog, with one change to the faults of diesel-van.
-fn with_van_faults(right: Str, wrong: Str) -> Text {
-  text = example_catalog.utf8_lossy()
-  start_at = text.find_bytes("diesel-van") else panic("there's no van")
-  end_at = text.find_bytes("symptoms") else panic("there are no symptoms")
-  "{text[..start_at]}{text[start_at..end_at].replace(right, wrong)}{text[end_at..]}"
-}
-
-test "a fault that's misspelled in just one model stops the server from starting" with scenarios {
-  expect_bad_catalog(with_van_faults("battery", "batery"), "diesel-van has the fault batery")
-}
-
-test "of several faults that nothing names, the first in the catalog is reported" with scenarios {
-  catalog = small_catalog.utf8_lossy()
-    .replace(`"battery": 1, "motor": 1`, `"wheel": 1, "battery": 1, "axle": 1`)
-    .replace(`"truck"`, `"bus": {"faults": {"axle": 1}}, "truck"`)
-  expect_bad_catalog(catalog, "cart has the fault wheel,")
-}
-
-test "a catch-all fault is allowed once a symptom names it" with scenarios {
-  catalog = with_van_faults(`"head-gasket": 2`, `"head-gasket": 2, "other": 10`)
-  expect_bad_catalog(catalog, "diesel-van has the fault other")
-  expect_bad_catalog(catalog, "name it under any `given`, with the same percentage as `otherwise`")
-
-  with_server(catalog.replace(`"alternator": 35`, `"alternator": 35, "other": 2`), () => {
-    reply = send("ann", "open diesel-van 30 no-crank dim-lights")
-    expect reply[2..4] == ["next charging-voltage 5 0.475894", "fault battery 0.7041"]
-    expect reply[7] == "fault other 0.0006"
-  })
-}
-
-test "a fault that's misspelled in its only model is reported as missing from it" with scenarios {
-  catalog = with_van_faults("glow-plugs", "glow-plug")
-  expect_bad_catalog(catalog, "no model has the fault glow-plugs")
-}
-
-test "quit, a line that isn't a command and an overlong line each close the connection"
-    with scenarios {
-  (line, answer) = each(
-    ("quit", "ok"),
-    ("hello", "error unknown_command"),
-    ("x".repeat(20_000), "error line_too_long"),
-  )
-  with_server(() => {
-    reply = write_bytes("ann", "{line}\ncatalog\n", 1s)
-    expect reply.bytes().starts_with(answer) and not reply.bytes().contains("model")
-    expect reply.is_closed()
-  })
-}
-
-test "a shutdown doesn't wait for an idle client" with scenarios {
-  with_server(() => {
-    expect send("ann", "catalog").last() == "ok"
-    since = checkpoint()
-    send_sigterm()
-    expect since.exit_codes() == [0]
-    expect checkpoint().at - since.at < 1000
-  })
-}
-
-test "a shutdown doesn't wait for a technician whose last line was blank or refused"
-    with scenarios {
-  line = each("", " \t\r", "catalog\n", "hello", "x".repeat(20_000))
-  with_server(() => {
-    _ = open_van("ann")
-    _ = send("ann", line)
-    since = checkpoint()
-    send_sigterm()
-    expect since.exit_codes() == [0] and since.log_lines() == []
-    expect checkpoint().at - since.at < 1000
-  })
-}
-
-test "a shutdown on a slow disk leaves data that a new build can start on" with scenarios {
-  with_server(() => {
-    _ = send("ann", "open van 60\nconfirm pump")
-    set_disk_fault(:slow(2s))
-    since = checkpoint()
-    send_sigterm()
-    expect since.exit_codes() == [0]
-
-    set_disk_fault(:ok)
-    start_build(1, [])
-    expect learned("van") == ["repairs pump 1"]
   })
 }
 
@@ -317,104 +193,6 @@ test "a refused request leaves the session as it was" with scenarios {
 
     reply = send("ann", "result draw pass")
     expect reply[0] == "left 45" and reply == send("bo", "result draw pass")
-  })
-}
-
-test "a session outlasts a night, but a connection without one is closed" with scenarios {
-  with_server(() => {
-    _ = send("ann", "open van 60")
-    _ = send("bo", "open van 60\nabandon")
-    wait(16h, jumps: 10)
-    expect send("ann", "result volts pass").last() == "ok"
-    expect write_bytes("bo", "", 1s).is_closed()
-  })
-}
-
-test "a connection without a session is closed after 10 minutes of silence" with scenarios {
-  lines = each("catalog", "open van 60\nabandon", "open van 60\nconfirm pump", "open boat 60")
-  with_server(() => {
-    _ = send("ann", lines)
-    wait(9m + 50s)
-    expect not is_closed("ann")
-    wait(20s)
-    expect is_closed("ann")
-  })
-}
-
-test "a session is closed after 72 hours of silence, and adds nothing" with scenarios {
-  unfinished_line = each("", "confirm pump")
-  with_server(() => {
-    id = open_van("ann")
-    wait(71h, jumps: 10)
-    expect send("ann", "result pressure fail").last() == "ok"  // The 72 hours begin again.
-    _ = write_bytes("ann", unfinished_line, 1s)
-
-    wait(71h + 59m, jumps: 10)
-    expect not is_closed("ann")
-    wait(2m)
-    expect is_closed("ann")
-
-    expect learned("van") == []
-    expect refusal("ann-again", "confirm pump") == "no_session"
-    expect send("ann-again", "abandon {id}") == ["abandoned", "ok"]
-  })
-}
-
-test "a line may have 16 KB, and no part of a longer one is carried out" with scenarios {
-  with_server(() => {
-    _ = open_van("ann")
-    expect refusal("ann", "confirm pump".pad_end(16_385)) == "line_too_long"
-    expect refusal("ann", "confirm pump".pad_start(20_000)) == "line_too_long"
-    expect send("ann", "confirm starter".pad_end(16_384)) == ["confirmed van starter", "ok"]
-    expect learned("van") == ["repairs starter 1"]
-  })
-}
-
-// ## A full server
-
-test "a full server refuses newcomers, and closes no open session" with scenarios {
-  silence = each(0s, 1m, 71h)
-  unfinished_line = each("", "confirm")
-  with_room_for_three(() => {
-    for i in 0..3 { _ = open_van("bay-{i}") }
-    _ = write_bytes("bay-0", unfinished_line, 1s)
-    wait(silence, jumps: 10)
-
-    replies = tasks.map_index(4, i => write_bytes("newcomer-{i}", "open van 60\n", 1m))
-    for reply in replies {
-      expect reply.bytes().utf8_lossy() == "error full the server has too many connections\n"
-      expect reply.is_closed()
-    }
-
-    for i in 0..3 {
-      line = if i == 0 { "confirm pump".trim_prefix(unfinished_line) } else { "confirm pump" }
-      expect send("bay-{i}", line) == ["confirmed van pump", "ok"]
-    }
-  })
-}
-
-test "a full server makes room by closing an idle connection that has no session" with scenarios {
-  lines = each("", "catalog\n", "open van 60\nabandon\n", "open van 60\nconfirm pump\n")
-  with_room_for_three(() => {
-    for name in ["ann", "bo"] { _ = open_van(name) }
-    _ = write_bytes("idler", lines, 1s)
-    wait(1m)
-
-    expect send("newcomer", "open van 60").last() == "ok"
-    expect is_closed("idler")
-    for name in ["ann", "bo"] { expect send(name, "result volts pass").last() == "ok" }
-  })
-}
-
-test "a server with no memory for a session tells each newcomer that it's full" with scenarios {
-  with_server(() => {
-    runtime.simulate_memory_shortage(true)
-    start([])
-    for name in ["ann", "bo"] {
-      reply = write_bytes(name, "open van 60\n", 1m)
-      expect reply.bytes().utf8_lossy() == "error full the server has too many connections\n"
-      expect reply.is_closed()
-    }
   })
 }
 
