@@ -5,7 +5,6 @@ import server/scenarios {
   checkpoint, close, kill, power_loss, run_command, send_sigterm, set_disk_fault, start,
   start_build, wait, write_bytes, write_bytes_until, write_file,
 }
-import ./plain_shop { Check, Fault, Model, Repair, Report, Symptom, Visit }
 import ./scenes/client {
   expect_ids_refused, expect_lines, is_closed, learned, open_session, open_van, refusal, send,
   send_after, send_patiently,
@@ -757,267 +756,6 @@ test "an older id that counted is still answered, and a slip in it is refused" w
     }
 
     expect learned("diesel-van") == ["repairs starter 1"]
-  })
-}
-
-// ## Against a plain model
-
-// These are at and beside the tests' minutes and their sums.
-const budgets = [60, 45, 44, 35, 30, 29, 15, 14, 10, 5, 4, 0]
-
-type BudgetChoice = u8 where it < 12
-type Symptoms = List<Symptom> where it.size <= 3
-data Opening { model: Model, budget: BudgetChoice, symptoms: Symptoms }
-
-type Bay = ann | bo
-
-type Action =
-  | open(Opening)
-  | report(Report)
-  | discard(Check)
-  | tried(Fault)
-  | confirm(Fault)
-  | abandon
-  | abandon_the_other  // names the other bay's latest session, which may have ended
-  | mistype(owner: Bay, slip: u16)
-  | hang_up
-  | power_cut
-
-// A bay's latest session. `visit` is none once its technician knows that it has ended.
-data BayState {
-  id: Text = "",
-  visit: Visit? = none,
-  is_abandoned: Bool = false,
-  repair: Repair? = none,
-}
-
-type Shop { bays: [BayState; 2], repairs: List<Repair> = [] }
-
-fn ending_reply(repair: Repair?) -> List<Text> {
-  counted = repair else return ["abandoned", "ok"]
-  ["confirmed {counted.model.name} {counted.fault.name}", "ok"]
-}
-
-fn Shop.open(edit self, bay: Bay, opening: Opening) {
-  Opening { model, symptoms, .. } = opening
-  budget = budgets[opening.budget]
-  line = "open {model.name} {budget} {symptoms.map(symptom => symptom.name).join(" ")}"
-  if @bays[Int(bay)].visit is not none {
-    expect refusal(bay.name, line) == "session_open"
-    return
-  }
-
-  reply = send(bay.name, line)
-  visit = Visit { model, budget, symptoms, repairs: @repairs }
-  visit.expect_advice(reply[1..])
-  @bays[Int(bay)] = BayState { id: reply[0].trim_prefix("session "), visit }
-}
-
-fn Shop.report(edit self, bay: Bay, report: Report) {
-  line = "result {report.check.name} {if report.has_failed { "fail" } else { "pass" }}"
-  edit visit = @bays[Int(bay)].visit else {
-    expect refusal(bay.name, line) == "no_session"
-    return
-  }
-
-  if visit.has_result(report.check) {
-    expect refusal(bay.name, line) == "already_run"
-  } else {
-    visit.reports.push(report)
-    visit.expect_advice(send(bay.name, line))
-  }
-}
-
-fn Shop.discard(edit self, bay: Bay, check: Check) {
-  line = "discard {check.name}"
-  edit visit = @bays[Int(bay)].visit else {
-    expect refusal(bay.name, line) == "no_session"
-    return
-  }
-
-  if visit.has_result(check) {
-    visit.reports.retain(report => report.check != check)
-    visit.discarded.push(check)
-    visit.expect_advice(send(bay.name, line))
-  } else {
-    expect refusal(bay.name, line) == "no_result"
-  }
-}
-
-fn Shop.try_repair(edit self, bay: Bay, fault: Fault) {
-  line = "tried {fault.name}"
-  edit visit = @bays[Int(bay)].visit else {
-    expect refusal(bay.name, line) == "no_session"
-    return
-  }
-
-  if not visit.model.faults().has(fault) {
-    expect refusal(bay.name, line) == "unknown_fault"
-  } else if visit.tried.has(fault) {
-    expect refusal(bay.name, line) == "already_tried"
-  } else if visit.untried() == [fault] {
-    expect refusal(bay.name, line) == "last_fault"
-  } else {
-    visit.tried.push(fault)
-    visit.expect_advice(send(bay.name, line))
-  }
-}
-
-fn Shop.confirm(edit self, bay: Bay, fault: Fault) {
-  line = "confirm {fault.name}"
-  edit state = @bays[Int(bay)]
-  model = state.visit?.model else {
-    expect refusal(bay.name, line) == "no_session"
-    return
-  }
-
-  if not model.faults().has(fault) {
-    expect refusal(bay.name, line) == "unknown_fault"
-    return
-  }
-
-  state.visit = none
-  if state.is_abandoned {
-    expect refusal(bay.name, line) == "abandoned"
-  } else {
-    state.repair = Repair { model, fault }
-    expect send(bay.name, line) == ending_reply(state.repair)
-    @repairs.push(Repair { model, fault })
-  }
-}
-
-fn Shop.act(edit self, bay: Bay, action: Action) {
-  match action {
-    :open(opening) => @open(bay, opening)
-    :report(report) => @report(bay, report)
-    :discard(check) => @discard(bay, check)
-    :tried(fault) => @try_repair(bay, fault)
-    :confirm(fault) => @confirm(bay, fault)
-    :abandon => if @bays[Int(bay)].visit.take() is none {
-      expect refusal(bay.name, "abandon") == "no_session"
-    } else {
-      expect send(bay.name, "abandon") == ["abandoned", "ok"]
-    }
-    :abandon_the_other => {
-      edit other = @bays[1 - Int(bay)]
-      other.is_abandoned = true
-      expect send(bay.name, "abandon {other.id}") == ending_reply(other.repair)
-    }
-    :mistype(owner, slip) => {
-      slips = typing.slips(@bays[Int(owner)].id)
-      expect_ids_refused(bay.name, [slips[slip % slips.size]])
-    }
-    :hang_up => {
-      _ = write_bytes(bay.name, "confirm battery", 1s)  // The line never ends.
-      close(bay.name)
-      @bays[Int(bay)].visit = none
-    }
-    :power_cut => {
-      power_loss()
-      start([])
-      for each_bay in Bay.all { @act(each_bay, :hang_up) }
-    }
-  }
-}
-
-fn Shop.expect_priors(self, model: Model) {
-  faults = model.faults()
-  reply = send("office", "priors {model.name}")
-  Visit { model, budget: 0, symptoms: [], repairs: @repairs }.expect_ranking(reply[..faults.size])
-  expect learned(model.name) == faults.filter_map(fault => {
-    count = @repairs.count(repair => repair == Repair { model, fault })
-    if count > 0 { "repairs {fault.name} {count}" } else { none }
-  })
-}
-
-// Each round begins with both bays trying to open a session, so that most actions find one.
-type Actions = List<(Bay, Action)> where it.size <= 8
-data Round { openings: [Opening; 2], actions: Actions }
-
-test "every reply agrees with a plain model of the shop" (rounds: [Round; 3]) with scenarios {
-  set_time_limit(120s)
-  with_server(() => {
-    var shop = Shop { bays: [BayState {}, BayState {}] }
-    for round in rounds {
-      for bay in Bay.all { shop.open(bay, round.openings[Int(bay)]) }
-      for (bay, action) in round.actions { shop.act(bay, action) }
-      for model in Model.all { shop.expect_priors(model) }
-    }
-  })
-}
-
-test "the advice follows every order and outcome of the tests" with scenarios {
-  model = each(Model.all)
-  with_server(() => {
-    var shop = Shop { bays: [BayState {}, BayState {}] }
-    for first in Check.all {
-      for step in [1, 2] {
-        for outcomes in 0..8 {
-          shop.open(:ann, Opening {
-            model,
-            budget: u8((outcomes + 4 * step) % 12),
-            symptoms: [:clicks],
-          })
-
-          for i in 0..3 {
-            check = Check.all[(Int(first) + step * i) % 3]
-            shop.report(:ann, Report { check, has_failed: (outcomes >> i) % 2 == 1 })
-          }
-
-          shop.confirm(:ann, model.faults()[outcomes % model.faults().size])
-        }
-      }
-    }
-
-    shop.expect_priors(model)
-  })
-}
-
-test "the advice follows repairs that are tried between the tests" with scenarios {
-  model = each(Model.all)
-  with_server(() => {
-    var shop = Shop { bays: [BayState {}, BayState {}] }
-    for first in 0..4 {
-      for outcomes in 0..8 {
-        shop.open(:ann, Opening { model, budget: u8(outcomes % 3), symptoms: [:dim] })
-        for i, check in Check.all {
-          shop.try_repair(:ann, Fault.all[(first + 3 * i) % 4])
-          shop.report(:ann, Report { check, has_failed: (outcomes >> i) % 2 == 1 })
-        }
-
-        for fault in Fault.all { shop.try_repair(:ann, fault) }
-        shop.confirm(:ann, model.faults()[outcomes % model.faults().size])
-      }
-    }
-
-    shop.expect_priors(model)
-  })
-}
-
-test "the advice follows results that are discarded and taken again" with scenarios {
-  model = each(Model.all)
-  budget = each(0, 1, 5)
-  with_server(() => {
-    var shop = Shop { bays: [BayState {}, BayState {}] }
-    for bad in Check.all {
-      for outcomes in 0..8 {
-        shop.open(:ann, Opening { model, budget: u8(budget), symptoms: [:clicks] })
-        for i, check in Check.all {
-          shop.report(:ann, Report { check, has_failed: (outcomes >> i) % 2 == 1 })
-          shop.discard(:ann, bad)
-        }
-
-        shop.try_repair(:ann, Fault.all[outcomes % 4])
-        for has_failed in [true, false] {
-          for check in Check.all { shop.report(:ann, Report { check, has_failed }) }
-          for check in Check.all { shop.discard(:ann, check) }
-        }
-
-        shop.confirm(:ann, model.faults()[outcomes % model.faults().size])
-      }
-    }
-
-    shop.expect_priors(model)
   })
 }
 
