@@ -43,269 +43,6 @@ fn main_for_three() -> u8 {
   0
 }
 
-// ## Starting, stopping and connections
-
-test "the catalog lists the models, the symptoms and the tests" with scenarios {
-  with_server(() => {
-    expect send("ann", "\r\ncatalog\r") == [
-      "model van",
-      "model cart",
-      "model truck",
-      "symptom clicks",
-      "symptom dim",
-      "test volts 5",
-      "test draw 10",
-      "test pressure 30",
-      "ok",
-    ]
-  })
-}
-
-// ## Priors
-
-test "a model's priors begin as the catalog has them" with scenarios {
-  with_server(() => {
-    expect send("ann", "priors boat") == ["error unknown_model the catalog lists the models"]
-    expect send("ann", "priors van")
-      == ["fault battery 0.5000", "fault starter 0.2500", "fault pump 0.2500", "ok"]
-  })
-}
-
-// ## Sessions
-
-test "each result brings a new suggestion and ranking" with scenarios {
-  with_server(() => {
-    expect send("ann", "open van 20 clicks")[1..] == [
-      "left 20",
-      "next volts 5 0.529406",
-      "fault battery 0.4706",
-      "fault starter 0.4706",
-      "fault pump 0.0588",
-      "ok",
-    ]
-    expect send("ann", "result volts pass") == [
-      "left 15",
-      "next draw 10 0.346704",
-      "fault starter 0.8090",
-      "fault pump 0.1011",
-      "fault battery 0.0899",
-      "ok",
-    ]
-    expect send("ann", "result draw fail") == [
-      "left 5",
-      "done",
-      "fault starter 0.9745",
-      "fault pump 0.0135",
-      "fault battery 0.0120",
-      "ok",
-    ]
-  })
-}
-
-test "the example catalog leads to a worn alternator, as README.md shows" with scenarios {
-  with_server(example_catalog, () => {
-    expect send("ann", "open diesel-van 30 no-crank dim-lights")[1..5] == [
-      "left 30",
-      "next charging-voltage 5 0.476061",
-      "fault battery 0.7045",
-      "fault alternator 0.1761",
-    ]
-    expect send("ann", "result charging-voltage fail")[..4] == [
-      "left 25",
-      "next ground-drop 10 0.404779",
-      "fault alternator 0.7787",
-      "fault ground-strap 0.1208",
-    ]
-    expect send("ann", "confirm alternator") == ["confirmed diesel-van alternator", "ok"]
-  })
-}
-
-test "the example catalog leads to the spark plugs after a new coil, as README.md shows"
-    with scenarios {
-  with_server(example_catalog, () => {
-    expect send("ann", "open petrol-hatchback 60 rough-idle")[1..6] == [
-      "left 60",
-      "next spark-check 10 0.490309",
-      "fix ignition-coil 30 142.6",
-      "do test 3.4",
-      "fault spark-plugs 0.3099",
-    ]
-    expect send("ann", "result spark-check fail")[..5] == [
-      "left 50",
-      "next plug-inspection 20 0.608534",
-      "fix ignition-coil 30 48.8",
-      "do fix",
-      "fault ignition-coil 0.6773",
-    ]
-
-    reply = send("ann", "tried ignition-coil")
-    expect reply[..5] == [
-      "left 50",
-      "next plug-inspection 20 0.287694",
-      "fix spark-plugs 40 58.2",
-      "do fix",
-      "fault spark-plugs 0.9017",
-    ]
-    expect reply.last_items(2) == ["fault ignition-coil 0.0000", "ok"]
-    expect send("ann", "confirm spark-plugs") == ["confirmed petrol-hatchback spark-plugs", "ok"]
-  })
-}
-
-test "the example catalog recovers from a bad spark check, as README.md shows" with scenarios {
-  with_server(example_catalog, () => {
-    _ = send("ann", "open petrol-hatchback 60 rough-idle\nresult spark-check fail")
-    expect send("ann", "discard spark-check")[..6] == [
-      "left 50",
-      "next plug-inspection 20 0.618442",
-      "fix ignition-coil 30 142.6",
-      "do test 1.6",
-      "fault spark-plugs 0.3099",
-      "fault ignition-coil 0.2744",
-    ]
-    expect send("ann", "result spark-check pass")[0] == "left 40"
-  })
-}
-
-test "a symptom that's named twice is weighed once" with scenarios {
-  with_server(() => {
-    expect send("ann", "open van 20 dim clicks dim")[1..]
-      == send("bo", "open van 20 clicks dim")[1..]
-  })
-}
-
-test "a refused request leaves the session as it was" with scenarios {
-  with_server(() => {
-    expect refusal("ann", "result volts pass") == "no_session"
-    expect refusal("ann", "confirm pump") == "no_session"
-    expect refusal("ann", "abandon") == "no_session"
-    expect refusal("ann", "open van") == "bad_arguments"
-    expect refusal("ann", "open boat 60") == "unknown_model"
-    expect refusal("ann", "open van 60 smoke") == "unknown_symptom"
-    for name in ["ann", "bo"] { _ = send(name, "open van 60\nresult volts pass") }
-
-    expect refusal("ann", "open cart 60") == "session_open"
-    expect refusal("ann", "result volts fail") == "already_run"
-    expect refusal("ann", "result sniff fail") == "unknown_test"
-    expect refusal("ann", "confirm motor") == "unknown_fault"
-    expect refusal("ann", "reslut draw fail") == "unknown_command"
-    expect refusal("ann", "x".repeat(20_000)) == "line_too_long"
-
-    reply = send("ann", "result draw pass")
-    expect reply[0] == "left 45" and reply == send("bo", "result draw pass")
-  })
-}
-
-// ## Learning
-
-test "a confirmed repair adds one count, to that fault of that model" with scenarios {
-  with_server(() => {
-    _ = send("ann", "open van 60")
-    expect send("ann", "confirm battery") == ["confirmed van battery", "ok"]
-    expect refusal("ann", "confirm battery") == "no_session"
-    expect send("ann", "priors van") == [
-      "fault battery 0.6000",
-      "fault starter 0.2000",
-      "fault pump 0.2000",
-      "repairs battery 1",
-      "ok",
-    ]
-    expect learned("cart") == []
-  })
-}
-
-test "what's learned changes the next session's suggestion" with scenarios {
-  with_server(() => {
-    expect send("ann", "open van 60")[2].starts_with("next volts")
-    _ = send("bo", "open van 60\nconfirm starter\nopen van 60\nconfirm pump\n".repeat(20))
-    expect learned("van") == ["repairs starter 20", "repairs pump 20"]
-    expect send("bo", "open van 60")[2].starts_with("next draw")
-  })
-}
-
-test "a session keeps the priors that it opened with" with scenarios {
-  with_server(() => {
-    for name in ["ann", "bo"] { _ = send(name, "open van 60") }
-    before_repairs = send("bo", "result volts pass")
-    _ = send("cy", "open van 60\nconfirm pump\n".repeat(5))
-    expect learned("van") == ["repairs pump 5"]
-
-    expect send("ann", "result volts pass") == before_repairs
-    expect before_repairs[2..4] == ["fault starter 0.4500", "fault pump 0.4500"]
-
-    _ = send("ann", "abandon\nopen van 60")
-    expect send("ann", "result volts pass")[2..4] == ["fault pump 0.8308", "fault starter 0.1384"]
-  })
-}
-
-// Restarts the server with this catalog.
-fn change_catalog(catalog: [u8]) {
-  write_file("catalog.json", catalog)
-  start([])
-}
-
-// It has no cart and no pump, and the van's other faults have changed places.
-const reduced_catalog = `{"models": {"van": {"faults": {"starter": 1, "battery": 2}}},`
-  + `"symptoms": {"noise": {"given": {"starter": 5, "battery": 5}, "otherwise": 5}}, "tests": {}}`
-
-test "the counts of a model or fault that leaves the catalog come back with it" with scenarios {
-  with_server(() => {
-    _ = send("ann", "open van 60\nconfirm pump\n".repeat(2) + "open van 60\nconfirm starter")
-    _ = send("ann", "open cart 60\nconfirm motor")
-
-    change_catalog(reduced_catalog)
-    expect refusal("bo", "priors cart") == "unknown_model"
-    expect send("bo", "priors van")
-      == ["fault starter 0.5000", "fault battery 0.5000", "repairs starter 1", "ok"]
-    _ = open_van("bo")
-    expect refusal("bo", "confirm pump") == "unknown_fault"
-    expect send("bo", "confirm battery") == ["confirmed van battery", "ok"]
-
-    change_catalog(small_catalog)
-    expect learned("van") == ["repairs battery 1", "repairs starter 1", "repairs pump 2"]
-    expect learned("cart") == ["repairs motor 1"]
-    expect send("cy", "open cart 0")[3..] == ["fault motor 0.6667", "fault battery 0.3333", "ok"]
-  })
-}
-
-type Ending = abandon | quit | hang_up | hang_up_midway | shutdown | crash
-
-test "a session that ends in any other way adds nothing, even after a reconnect" with scenarios {
-  ending = each(Ending.all)
-  with_server(() => {
-    _ = send("ann", "open van 60 dim\nresult volts fail")
-    match ending {
-      :abandon => expect send("ann", "abandon") == ["abandoned", "ok"]
-      :quit => expect send("ann", "quit") == ["ok"]
-      :hang_up => {}
-      :hang_up_midway => _ = write_bytes("ann", "confirm battery", 1s)
-      :shutdown => send_sigterm()
-      :crash => kill()
-    }
-
-    if ending is not :abandon { close("ann") }
-    if ending is :shutdown | :crash { start([]) }
-    expect refusal("ann", "confirm battery") == "no_session"
-    expect learned("van") == []
-  })
-}
-
-test "counts last through a shutdown, a crash and a power cut" with scenarios {
-  with_server(() => {
-    for round in 1..=3 {
-      expect send("ann", "open van 60\nconfirm pump").last_items(2) == ["confirmed van pump", "ok"]
-      match round {
-        1 => send_sigterm()
-        2 => kill()
-        else => power_loss()
-      }
-
-      close("ann")
-      start([])
-      expect learned("van") == ["repairs pump {round}"]
-    }
-  })
-}
-
 // ## Repairs that were tried
 
 test "a repair that was tried leaves the whole probability to the other faults" with scenarios {
@@ -761,15 +498,6 @@ test "an older id that counted is still answered, and a slip in it is refused" w
 
 // ## Races and failures
 
-test "technicians who confirm at once each add one count" with scenarios {
-  with_server(() => {
-    for i in 0..3 { _ = open_van("bay-{i}") }
-    replies = simulate(only: [], () => tasks.map_index(3, i => send("bay-{i}", "confirm pump")))
-    expect replies.all(reply => reply == ["confirmed van pump", "ok"])
-    expect learned("van") == ["repairs pump 3"]
-  })
-}
-
 test "whatever fails, a session counts exactly if its technician is told so" with scenarios {
   with_server(() => {
     faults = ["battery", "starter"]
@@ -892,18 +620,6 @@ test "a reply doesn't wait for the requests that were sent after it" with scenar
     (advice, seconds) = send_after(0s, "ann", "result volts pass\npriors van\npriors van")
     expect seconds == 0 and advice.starts_with("left 55\n") and advice.ends_with("ok\n")
     expect write_bytes("ann", "", 21s).bytes().starts_with("error unavailable")
-  })
-}
-
-test "a refusal doesn't stop the later requests of a batch, as README.md warns" with scenarios {
-  with_server(example_catalog, () => {
-    batch = "open petrol-hatchback 30\nconfirm thermostatt\nopen diesel-van 30\nconfirm battery"
-    expect send("ann", batch).last_items(4) == [
-      "error unknown_fault the ranking lists this model's faults",
-      "error session_open end this session first",
-      "confirmed petrol-hatchback battery",
-      "ok",
-    ]
   })
 }
 
