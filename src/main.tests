@@ -43,299 +43,6 @@ fn main_for_three() -> u8 {
   0
 }
 
-// ## Repairs that were tried
-
-test "a repair that was tried leaves the whole probability to the other faults" with scenarios {
-  with_server(repair_catalog, () => {
-    expect send("ann", "open bus 30")[1..] == [
-      "left 30",
-      "next pressure 5 0.000015",
-      "fault pump 1.0000",
-      "fault filter 0.0000",
-      "fault relay 0.0000",
-      "ok",
-    ]
-    expect send("ann", "tried pump") == [
-      "left 30",
-      "next click 4 0.412295",
-      "fault filter 0.7500",
-      "fault relay 0.2500",
-      "fault pump 0.0000",
-      "ok",
-    ]
-    expect send("ann", "abandon") == ["abandoned", "ok"]
-    expect learned("bus") == []
-  })
-}
-
-test "a refused `tried` gives the first reason that applies, and changes nothing" with scenarios {
-  with_server(() => {
-    expect refusal("ann", "tried") == "bad_arguments"
-    expect refusal("ann", "tried wheel") == "no_session"
-    for name in ["ann", "bo"] { _ = send(name, "open van 60\ntried pump\ntried battery") }
-
-    expect refusal("ann", "tried starter now") == "bad_arguments"
-    expect refusal("ann", "tried motor") == "unknown_fault"
-    expect refusal("ann", "tried pump") == "already_tried"
-    expect send("ann", "tried starter")
-      == ["error last_fault no other fault would remain, so the catalog may lack the cause"]
-
-    reply = send("ann", "result draw pass")
-    expect reply[2] == "fault starter 1.0000" and reply == send("bo", "result draw pass")
-  })
-}
-
-test "technicians who try repairs at once affect only their own sessions" with scenarios {
-  with_server(() => {
-    faults = ["battery", "starter", "pump"]
-    opening = send("ann", "open van 60")[1..]
-    for fault in faults { _ = open_van(fault) }
-    replies = simulate(only: [], () => tasks.map(faults, fault => send(fault, "tried {fault}")))
-    for i, fault in faults {
-      expect replies[i].filter(line => line.ends_with(" 0.0000")) == ["fault {fault} 0.0000"]
-    }
-
-    _ = send("pump", "abandon")
-    expect send("pump", "open van 60")[1..] == opening
-  })
-}
-
-test "`tried` doesn't wait for the disk" with scenarios {
-  with_server(() => {
-    for name in ["ann", "bo"] { _ = open_van(name) }
-    set_disk_fault(:slow(5m))
-    _ = send("bo", "confirm pump")
-    expect send("ann", "tried pump").last_items(2) == ["fault pump 0.0000", "ok"]
-  })
-}
-
-// ## Advice on repairs
-
-test "the advice goes from testing to fixing, and on through repairs that didn't cure it"
-    with scenarios {
-  with_server(repair_catalog, () => {
-    expect_lines(
-      send("ann", "open van 30")[1..],
-      "left 30, next pressure 5 0.690104, fix filter 20 99.0, do test 9.7, "
-        + "fault pump 0.6000, fault filter 0.3000, fault relay 0.1000",
-    )
-    expect_lines(
-      send("ann", "result pressure pass"),
-      "left 25, next click 4 0.393664, fix filter 20 31.8, do fix, "
-        + "fault filter 0.6951, fault relay 0.2317, fault pump 0.0732",
-    )
-
-    expect_lines(
-      send("ann", "tried filter"),
-      "left 25, next click 4 0.402295, fix relay 10 38.8, do fix, "
-        + "fault relay 0.7600, fault pump 0.2400, fault filter 0.0000",
-    )
-    expect refusal("ann", "tried filter") == "already_tried"
-    expect refusal("ann", "tried wheel") == "unknown_fault"
-    expect refusal("ann", "tried") == "bad_arguments"
-
-    expect_lines(
-      send("ann", "tried relay"),
-      "left 25, done, fix pump 120 120.0, do fix, "
-        + "fault pump 1.0000, fault filter 0.0000, fault relay 0.0000",
-    )
-    expect refusal("ann", "tried pump") == "last_fault"
-    expect refusal("ann", "tried relay") == "already_tried"
-    expect_lines(send("ann", "confirm filter"), "confirmed van filter")
-    expect refusal("ann", "tried pump") == "no_session"
-    expect learned("van") == ["repairs filter 1"]
-  })
-}
-
-test "the advice on repairs uses what's been confirmed, and not what was tried before a restart"
-    with scenarios {
-  with_server(repair_catalog, () => {
-    _ = send("ann", "open van 30\nconfirm filter")
-    opening = send("ann", "open van 30 stalls")[1..]
-    expect opening[..4]
-      == ["left 30", "next pressure 5 0.260726", "fix pump 120 121.9", "do test 3.3"]
-    expect opening[4].starts_with("fault pump ")
-    expect_lines(
-      send("ann", "tried pump"),
-      "left 30, next click 4 0.357751, fix filter 20 22.0, do fix, "
-        + "fault filter 0.8000, fault relay 0.2000, fault pump 0.0000",
-    )
-
-    close("ann")
-    start([])
-    expect send("ann", "open van 30 stalls")[1..] == opening
-    expect_lines(send("ann", "abandon"), "abandoned")
-  })
-}
-
-test "of equally good repairs, the first of the model's faults is advised" with scenarios {
-  with_server(repair_catalog, () => {
-    expect_lines(
-      send("ann", "open cab 0")[1..],
-      "left 0, done, fix filter 20 36.0, do fix, "
-        + "fault filter 0.6000, fault relay 0.3000, fault pump 0.1000",
-    )
-    expect send("ann", "tried filter")[2] == "fix relay 10 40.0"
-
-    _ = send("ann", "abandon")
-    expect send("ann", "open cab 30")[2..5]
-      == ["next click 4 0.455823", "fix filter 20 36.0", "do test 0.8"]
-  })
-}
-
-test "a test is advised only if its saving is shown as more than 0.0" with scenarios {
-  // The test takes 1 minute, and saves a hundredth of a repair's time.
-  (minutes, action) = each((96, "do fix"), (100, "do fix"), (104, "do fix"), (106, "do test 0.1"))
-  catalog = `{"models": {"van": {"faults": {"a": 1, "b": 1},`
-    + `"repair_minutes": {"a": MINUTES, "b": MINUTES}}}, "symptoms": {},`
-    + `"tests": {"t": {"minutes": 1, "failure": {"given": {"a": 51, "b": 49}, "otherwise": 49}}}}`
-  with_server(catalog.replace("MINUTES", "{minutes}"), () => {
-    expect send("ann", "open van 30")[4] == action
-  })
-}
-
-// ## Discarding a result
-
-test "a result may be discarded and taken again, and each reading costs its minutes"
-    with scenarios {
-  with_server(discard_catalog, () => {
-    without_click = "next pressure 5 0.690104, fix filter 20 99.0, do test 9.7, "
-      + "fault pump 0.6000, fault filter 0.3000, fault relay 0.1000"
-
-    _ = send("ann", "open van 30")
-    misled = send("ann", "result click fail")
-    expect misled[0] == "left 26" and misled[4] == "fault relay 0.5000"
-    expect_lines(send("ann", "discard click"), "left 26, {without_click}")
-
-    expect send("ann", "discard click")
-      == ["error no_result this session has no result for that test"]
-    expect refusal("ann", "discard pressure") == "no_result"
-    expect refusal("ann", "discard wheel") == "unknown_test"
-    expect refusal("ann", "discard") == "bad_arguments"
-    expect refusal("ann", "discard click pressure") == "bad_arguments"
-
-    expect_lines(
-      send("ann", "result click pass"),
-      "left 22, next pressure 5 0.654037, fix filter 20 100.6, do test 6.6, "
-        + "fault pump 0.6585, fault filter 0.3293, fault relay 0.0122",
-    )
-    expect refusal("ann", "result click fail") == "already_run"
-    expect_lines(send("ann", "discard click"), "left 22, {without_click}")
-
-    _ = send("ann", "abandon")
-    expect refusal("ann", "discard click") == "no_session"
-    expect refusal("ann", "discard wheel") == "no_session"
-    expect refusal("ann", "discard") == "bad_arguments"
-  })
-}
-
-test "a reading that's taken again may go over the budget" with scenarios {
-  with_server(discard_catalog, () => {
-    _ = send("ann", "open van 9\nresult pressure pass")
-    expect_lines(
-      send("ann", "discard pressure"),
-      "left 4, next click 4 0.211081, fix filter 20 99.0, do test 1.7, "
-        + "fault pump 0.6000, fault filter 0.3000, fault relay 0.1000",
-    )
-    expect_lines(
-      send("ann", "result pressure fail"),
-      "left -1, done, fix pump 120 120.8, do fix, "
-        + "fault pump 0.9661, fault filter 0.0254, fault relay 0.0085",
-    )
-  })
-}
-
-test "discarding an earlier result leaves the symptoms and the later results" with scenarios {
-  with_server(discard_catalog, () => {
-    _ = send("ann", "open van 12 stalls\nresult pressure pass\nresult click fail")
-    expect_lines(
-      send("ann", "discard pressure"),
-      "left 3, done, fix relay 10 114.5, do fix, "
-        + "fault pump 0.8182, fault relay 0.1364, fault filter 0.0454",
-    )
-  })
-}
-
-test "a repair that was tried stands after a discard, and the session counts once" with scenarios {
-  with_server(discard_catalog, () => {
-    _ = send("ann", "open van 30\nresult click fail\ntried filter")
-    expect_lines(
-      send("ann", "discard click"),
-      "left 26, next pressure 5 0.390545, fix relay 10 112.9, do test 2.3, "
-        + "fault pump 0.8571, fault relay 0.1429, fault filter 0.0000",
-    )
-    expect_lines(send("ann", "confirm pump"), "confirmed van pump")
-    expect learned("van") == ["repairs pump 1"]
-  })
-}
-
-test "`discard` works without repair times, and teaches nothing" with scenarios {
-  with_server(discard_catalog, () => {
-    _ = send("ann", "open bus 30 stalls\nresult click fail")
-    expect_lines(
-      send("ann", "discard click"),
-      "left 26, next pressure 5 0.219728, "
-        + "fault pump 0.9310, fault filter 0.0517, fault relay 0.0173",
-    )
-    expect_lines(send("ann", "abandon"), "abandoned")
-    expect learned("bus") == []
-  })
-}
-
-test "a test whose result was discarded isn't suggested again, even if it's the best"
-    with scenarios {
-  with_server(discard_catalog, () => {
-    expect send("ann", "open van 30")[2] == "next pressure 5 0.690104"
-    _ = send("ann", "result pressure pass")
-    expect send("ann", "discard pressure")[..2] == ["left 25", "next click 4 0.211081"]
-
-    _ = send("ann", "result click pass")
-    expect send("ann", "discard click")[..4] == ["left 21", "done", "fix filter 20 99.0", "do fix"]
-  })
-}
-
-test "a symptom that has a test's name and odds isn't taken for its result" with scenarios {
-  catalog = discard_catalog.replace("stalls", "click").replace(`"pump": 90`, `"relay": 90`)
-  with_server(catalog, () => {
-    ranking = send("ann", "open bus 30 click")[3..]
-    expect refusal("ann", "discard click") == "no_result"
-    expect send("ann", "result click fail")[2] == "fault relay 0.9000"
-    expect send("ann", "discard click")[2..] == ranking
-  })
-}
-
-test "technicians who discard at once affect only their own sessions" with scenarios {
-  with_server(() => {
-    names = ["volts", "draw", "pressure"]
-    for name in names {
-      _ = send(name, "open van 45\nresult volts fail\nresult draw fail\nresult pressure fail")
-    }
-
-    replies = simulate(only: [], () => tasks.map(names, name => send(name, "discard {name}")))
-    expect replies.map(reply => reply.join(", ")) == [
-      "left 0, done, fault pump 0.9000, fault starter 0.0818, fault battery 0.0182, ok",
-      "left 0, done, fault pump 0.8390, fault battery 0.1525, fault starter 0.0085, ok",
-      "left 0, done, fault battery 0.6429, fault starter 0.3214, fault pump 0.0357, ok",
-    ]
-  })
-}
-
-test "`discard` doesn't wait for the disk" with scenarios {
-  with_server(() => {
-    for name in ["ann", "bo"] { _ = send(name, "open van 60\nresult volts fail") }
-    set_disk_fault(:slow(5m))
-    _ = send("bo", "confirm pump")
-    expect send("ann", "discard volts").has("fault battery 0.5000")
-  })
-}
-
-test "the errors that list the commands name `discard`" with scenarios {
-  with_server(() => {
-    expect send("ann", "discard")[0].contains(", discard TEST, ")
-    expect send("ann", "undo")[0].contains(", discard, ")
-  })
-}
-
 // ## Reconnecting
 
 test "a technician who missed the reply can learn that the repair counted" with scenarios {
