@@ -3,7 +3,6 @@ import server/scenarios
 
 pub const small_catalog: [u8] = embed "small_catalog.json"
 pub const repair_catalog: [u8] = embed "repair_catalog.json"
-pub const discard_catalog: [u8] = embed "discard_catalog.json"
 pub const example_catalog: [u8] = embed "../example_catalog.json"
 
 pub const arguments: [Str; 4] = ["--listen", "127.0.0.1:8090", "--catalog", "catalog.json"]

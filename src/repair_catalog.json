@@ -8,7 +8,8 @@
       "faults": {"pump": 1, "filter": 6, "relay": 3},
       "repair_minutes": {"relay": 10, "filter": 20, "pump": 120}
     },
-    "bus": {"faults": {"pump": 1000000, "filter": 3, "relay": 1}}
+    "bus": {"faults": {"pump": 6, "filter": 3, "relay": 1}},
+    "tram": {"faults": {"pump": 1000000, "filter": 3, "relay": 1}}
   },
   "symptoms": {"stalls": {"given": {"pump": 90}, "otherwise": 10}},
   "tests": {

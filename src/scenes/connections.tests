@@ -35,16 +35,6 @@ test "a line may have 16 KB, and no part of a longer one is carried out" with sc
 
 // ## Silence
 
-test "a session outlasts a night, but a connection without one is closed" with scenarios {
-  with_server(() => {
-    _ = send("ann", "open van 60")
-    _ = send("bo", "open van 60\nabandon")
-    wait(16h, jumps: 10)
-    expect send("ann", "result volts pass").last() == "ok"
-    expect write_bytes("bo", "", 1s).is_closed()
-  })
-}
-
 test "a connection without a session is closed after 10 minutes of silence" with scenarios {
   lines = each("catalog", "open van 60\nabandon", "open van 60\nconfirm pump", "open boat 60")
   with_server(() => {

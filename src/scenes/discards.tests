@@ -1,12 +1,12 @@
 // Discarding a test's result, and taking the reading again.
 import tasks
-import server/scenarios { set_disk_fault }
-import /src/main { discard_catalog, with_server }
+import server/scenarios
+import /src/main { repair_catalog, with_server }
 import ./client { expect_lines, learned, refusal, send }
 
 test "a result may be discarded and taken again, and each reading costs its minutes"
     with scenarios {
-  with_server(discard_catalog, () => {
+  with_server(repair_catalog, () => {
     without_click = "next pressure 5 0.690104, fix filter 20 99.0, do test 9.7, "
       + "fault pump 0.6000, fault filter 0.3000, fault relay 0.1000"
 
@@ -38,7 +38,7 @@ test "a result may be discarded and taken again, and each reading costs its minu
 }
 
 test "a reading that's taken again may go over the budget" with scenarios {
-  with_server(discard_catalog, () => {
+  with_server(repair_catalog, () => {
     _ = send("ann", "open van 9\nresult pressure pass")
     expect_lines(
       send("ann", "discard pressure"),
@@ -54,7 +54,7 @@ test "a reading that's taken again may go over the budget" with scenarios {
 }
 
 test "discarding an earlier result leaves the symptoms and the later results" with scenarios {
-  with_server(discard_catalog, () => {
+  with_server(repair_catalog, () => {
     _ = send("ann", "open van 12 stalls\nresult pressure pass\nresult click fail")
     expect_lines(
       send("ann", "discard pressure"),
@@ -65,7 +65,7 @@ test "discarding an earlier result leaves the symptoms and the later results" wi
 }
 
 test "a repair that was tried stands after a discard, and the session counts once" with scenarios {
-  with_server(discard_catalog, () => {
+  with_server(repair_catalog, () => {
     _ = send("ann", "open van 30\nresult click fail\ntried filter")
     expect_lines(
       send("ann", "discard click"),
@@ -78,7 +78,7 @@ test "a repair that was tried stands after a discard, and the session counts onc
 }
 
 test "`discard` works without repair times, and teaches nothing" with scenarios {
-  with_server(discard_catalog, () => {
+  with_server(repair_catalog, () => {
     _ = send("ann", "open bus 30 stalls\nresult click fail")
     expect_lines(
       send("ann", "discard click"),
@@ -92,7 +92,7 @@ test "`discard` works without repair times, and teaches nothing" with scenarios 
 
 test "a test whose result was discarded isn't suggested again, even if it's the best"
     with scenarios {
-  with_server(discard_catalog, () => {
+  with_server(repair_catalog, () => {
     expect send("ann", "open van 30")[2] == "next pressure 5 0.690104"
     _ = send("ann", "result pressure pass")
     expect send("ann", "discard pressure")[..2] == ["left 25", "next click 4 0.211081"]
@@ -103,7 +103,7 @@ test "a test whose result was discarded isn't suggested again, even if it's the 
 }
 
 test "a symptom that has a test's name and odds isn't taken for its result" with scenarios {
-  catalog = discard_catalog.replace("stalls", "click").replace(`"pump": 90`, `"relay": 90`)
+  catalog = repair_catalog.replace("stalls", "click").replace(`"pump": 90`, `"relay": 90`)
   with_server(catalog, () => {
     ranking = send("ann", "open bus 30 click")[3..]
     expect refusal("ann", "discard click") == "no_result"
@@ -125,15 +125,6 @@ test "technicians who discard at once affect only their own sessions" with scena
       "left 0, done, fault pump 0.8390, fault battery 0.1525, fault starter 0.0085, ok",
       "left 0, done, fault battery 0.6429, fault starter 0.3214, fault pump 0.0357, ok",
     ]
-  })
-}
-
-test "`discard` doesn't wait for the disk" with scenarios {
-  with_server(() => {
-    for name in ["ann", "bo"] { _ = send(name, "open van 60\nresult volts fail") }
-    set_disk_fault(:slow(5m))
-    _ = send("bo", "confirm pump")
-    expect send("ann", "discard volts").has("fault battery 0.5000")
   })
 }
 

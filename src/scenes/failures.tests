@@ -106,6 +106,23 @@ test "opening a session waits 20 seconds in all, even if the disk stalls partway
   })
 }
 
+test "`tried` and `discard` don't wait for the disk" with scenarios {
+  (opening, line, ending) = each(
+    ("open van 60", "tried pump", "fault pump 0.0000, ok"),
+    (
+      "open van 60\nresult volts fail",
+      "discard volts",
+      "fault battery 0.5000, fault starter 0.2500, fault pump 0.2500, ok",
+    ),
+  )
+  with_server(() => {
+    for name in ["ann", "bo"] { _ = send(name, opening) }
+    set_disk_fault(:slow(5m))
+    _ = send("bo", "confirm pump")
+    expect send("ann", line).join(", ").ends_with(ending)
+  })
+}
+
 test "quit closes the connection without waiting for other sessions' saves" with scenarios {
   with_server(() => {
     for name in ["first", "last", "ann"] { _ = open_van(name) }

@@ -1,6 +1,6 @@
 // Which repair the server advises, and what it does when one didn't cure the vehicle.
 import tasks
-import server/scenarios { close, set_disk_fault, start }
+import server/scenarios { close, start }
 import /src/main { repair_catalog, with_server }
 import ./client { expect_lines, learned, open_van, refusal, send }
 
@@ -8,7 +8,7 @@ import ./client { expect_lines, learned, open_van, refusal, send }
 
 test "a repair that was tried leaves the whole probability to the other faults" with scenarios {
   with_server(repair_catalog, () => {
-    expect send("ann", "open bus 30")[1..] == [
+    expect send("ann", "open tram 30")[1..] == [
       "left 30",
       "next pressure 5 0.000015",
       "fault pump 1.0000",
@@ -25,7 +25,7 @@ test "a repair that was tried leaves the whole probability to the other faults" 
       "ok",
     ]
     expect send("ann", "abandon") == ["abandoned", "ok"]
-    expect learned("bus") == []
+    expect learned("tram") == []
   })
 }
 
@@ -58,15 +58,6 @@ test "technicians who try repairs at once affect only their own sessions" with s
 
     _ = send("pump", "abandon")
     expect send("pump", "open van 60")[1..] == opening
-  })
-}
-
-test "`tried` doesn't wait for the disk" with scenarios {
-  with_server(() => {
-    for name in ["ann", "bo"] { _ = open_van(name) }
-    set_disk_fault(:slow(5m))
-    _ = send("bo", "confirm pump")
-    expect send("ann", "tried pump").last_items(2) == ["fault pump 0.0000", "ok"]
   })
 }
 

@@ -1,14 +1,0 @@
-{
-  "models": {
-    "van": {
-      "faults": {"pump": 6, "filter": 3, "relay": 1},
-      "repair_minutes": {"pump": 120, "filter": 20, "relay": 10}
-    },
-    "bus": {"faults": {"pump": 6, "filter": 3, "relay": 1}}
-  },
-  "symptoms": {"stalls": {"given": {"pump": 90}, "otherwise": 10}},
-  "tests": {
-    "pressure": {"minutes": 5, "failure": {"given": {"pump": 95, "filter": 5}, "otherwise": 5}},
-    "click": {"minutes": 4, "failure": {"given": {"relay": 90}, "otherwise": 10}}
-  }
-}
