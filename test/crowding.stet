@@ -3,7 +3,9 @@
 // told `error full`.
 import net
 import tasks
-import ./support/limited { ask, connect, expect_reply, gets_session, members, serve }
+import ./support/catalogs { members }
+import ./support/client { ask, connect, expect_reply, gets_session }
+import ./support/server { serve_limited }
 
 // Each catalog is large in a way of its own. Every symptom and test names every fault.
 table Shape | models: Int | faults: Int | symptoms: Int | tests: Int | name_size: Int
@@ -95,7 +97,7 @@ fn Shape.finish(self, clients: [net.Conn]) {
 // Half of a crowd stays, while one technician confirms repairs until there's no room for more.
 fn outlast_a_growing_history() {
   shape = Shape.many_tests
-  serve(shape.catalog(), "16M", () => {
+  serve_limited(shape.catalog(), "16M", () => {
     var clients = shape.crowd()
     busy = clients.pop() else panic("nobody fit")
     clients.truncate(clients.size / 2)
@@ -116,7 +118,7 @@ fn outlast_a_growing_history() {
 fn main() {
   for shape in Shape.all {
     Log.line("serving {shape.name}")
-    serve(shape.catalog(), "16M", () => shape.finish(shape.crowd()))
+    serve_limited(shape.catalog(), "16M", () => shape.finish(shape.crowd()))
   }
 
   outlast_a_growing_history()

@@ -1,12 +1,12 @@
 // Checks that TCP isn't timing any of the built server's quiet connections, whatever they last
 // asked. Such a timer would drop a machine that's asleep. slow/sleep.py really waits for that.
-import exec
 import io
 import net
-import settings
 import tasks
-
-const catalog: [u8] = embed "../src/small_catalog.json"
+import ./support/catalogs { small_catalog }
+import ./support/client { ask, connect }
+import ./support/script
+import ./support/server
 
 // What each connection sends, a request at a time.
 const conversations: List<Text> = [
@@ -33,25 +33,16 @@ fn timers(port: net.Port) -> List<Text> {
 }
 
 fn main() {
-  if not io.exists("/proc/net/tcp") {
-    file = Env.get("SKIP_FILE") else panic("SKIP_FILE isn't set")
-    return io.save("{file}", "only Linux lists its sockets' timers")
-  }
+  if not io.exists("/proc/net/tcp") { return script.skip("only Linux lists its sockets' timers") }
 
-  port = settings.port("PORT") else panic("PORT isn't set")
-  program = Env.get("PROGRAM") else panic("PROGRAM isn't set")
-  io.save("catalog.json", catalog)
-  command = exec.any_program(program, ["--listen", "127.0.0.1:{port}", "--catalog", "catalog.json"])
-  :started(server) = exec.start(command, exec.Start { output: :pipe, error: :inherit })
-    else panic("the server didn't start")
-  if Exec.stream(server, :output)?.next() is none { panic("the server didn't start") }
+  port = server.first_port()
+  server.save_catalog(small_catalog)
+  child = server.start(port)
 
-  clients = conversations.map(_ => net.connect("127.0.0.1", port))
+  clients = conversations.map(_ => connect())
   for i, conversation in conversations {
     for line in conversation.split(',') {
-      if line.is_empty() { continue }
-      clients[i].add("{line}\n".bytes)
-      if clients[i].next() is none { panic("the server hung up") }
+      if not line.is_empty() { _ = ask(clients[i], line) }
     }
   }
 
@@ -60,5 +51,5 @@ fn main() {
     panic("TCP is timing a quiet connection")
   }
 
-  if exec.stop(server, :term, 10s) is not :exited(0) { panic("the server didn't stop cleanly") }
+  server.stop(child)
 }

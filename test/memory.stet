@@ -1,7 +1,9 @@
 // Serves a catalog of 1.3 MB in 256 MB, to hundreds of technicians.
 import net
 import tasks
-import ./support/limited { connect, expect_reply, gets_session, members, serve }
+import ./support/catalogs { members }
+import ./support/client { connect, expect_reply, gets_session }
+import ./support/server { serve_limited }
 
 const fault_count = 4_000
 const opening = "open m0 100 s0 s1 s2 s3 s4"
@@ -35,7 +37,7 @@ fn report_results(clients: [net.Conn], test_count: Int) {
 }
 
 fn all_fit(technician_count: Int, test_count: Int) {
-  serve(catalog(100), "256M", () => {
+  serve_limited(catalog(100), "256M", () => {
     clients = List.filled_by(technician_count, _ => connect())
     for client in clients { expect_reply(client, opening, "session ") }
     report_results(clients, test_count)
@@ -43,7 +45,7 @@ fn all_fit(technician_count: Int, test_count: Int) {
 }
 
 fn those_who_fit_finish() {
-  serve(catalog(1), "256M", () => {
+  serve_limited(catalog(1), "256M", () => {
     var clients = List.filled_by(250, _ => connect())
     expect_reply(clients[0], opening, "session ")
     var admitted: List<net.Conn> = [clients.remove(0)]

@@ -1,19 +1,16 @@
 // Runs the built server with a large catalog and many technicians, and kills it to see that their
-// repairs were saved. Tests of behavior, races and failures are in src/main.tests.
+// repairs were saved. Tests of behavior, races and failures are in src/scenes/.
 import exec
-import io
 import net
-import settings
 import tasks
+import ./support/catalogs { members }
+import ./support/client { connect, expect_ok, learned }
+import ./support/server
 
 const fault_count = 200
 const test_count = 100
 const symptom_count = 2_000  // Naming them all nearly fills the longest line.
 const technician_count = 300
-
-fn members(count: Int, member: fn(Int) -> Text) -> Text {
-  "\{" + List.filled_by(count, member).join(", ") + "}"
-}
 
 fn odds(i: Int) -> Text {
   "\{\"given\": \{\"f{i % fault_count}\": 90}, \"otherwise\": 5}"
@@ -29,34 +26,13 @@ fn large_catalog() -> Text {
   "\{\"models\": \{\"van\": {van}, \"truck\": {truck}}, \"symptoms\": {symptoms}, \"tests\": {tests}}"
 }
 
-fn start_server(port: net.Port) -> exec.Child {
-  program = Env.get("PROGRAM") else panic("PROGRAM isn't set")
-  command = exec.any_program(program, ["--listen", "127.0.0.1:{port}", "--catalog", "catalog.json"])
-  :started(server) = exec.start(command, exec.Start { output: :pipe, error: :inherit })
-    else panic("the server didn't start")
-  if Exec.stream(server, :output)?.next() is none { panic("the server didn't start") }
-  server
-}
-
-// Sends a request that should succeed, and returns its reply.
-fn ask(client: net.Conn, line: Str) -> Text {
-  client.add("{line}\n".bytes)
-  var reply = ""
-  while not reply.ends_with("ok\n") {
-    reply.add((client.next() else panic("the server hung up")).utf8_lossy())
-    if reply.starts_with("error") { panic("the server refused a request") }
-  }
-
-  reply
-}
-
 // Follows the suggestions to the end, with every test passing, and returns how many there were.
 fn diagnose(client: net.Conn, opening: Str) -> Int {
-  var reply = ask(client, opening), run = Set<Text>()
+  var reply = expect_ok(client, opening), run = Set<Text>()
   while reply.lines().first_where(line => line.starts_with("next ")) is some(line) {
     name = copy (line.words().get(1) else panic("the suggestion has no name"))
     if not run.add(name) { panic("a test was suggested twice") }
-    reply = ask(client, "result {name} pass")
+    reply = expect_ok(client, "result {name} pass")
     if reply.starts_with("left -") { panic("the budget was exceeded") }
   }
 
@@ -66,10 +42,10 @@ fn diagnose(client: net.Conn, opening: Str) -> Int {
 // Tries each repair that's advised, until only one is left. Every fault has as many symptoms, so
 // they're equally likely, and the quickest should always be next.
 fn try_repairs(client: net.Conn, opening: Str) {
-  var reply = ask(client, opening)
+  var reply = expect_ok(client, opening)
   for i in reverse 1..fault_count {
     if not reply.contains("\nfix f{i} ") { panic("the wrong repair was advised") }
-    reply = ask(client, "tried f{i}")
+    reply = expect_ok(client, "tried f{i}")
     if not reply.contains("\nfault f{i} 0.0000\n") { panic("a fault wasn't ruled out") }
   }
 
@@ -84,13 +60,13 @@ fn ranking(reply: Str) -> Str {
 
 // Reports every test, and then discards the results, oldest first.
 fn discard_results(client: net.Conn, opening: Str) {
-  first_reply = ask(client, opening)
+  first_reply = expect_ok(client, opening)
   var reply = ""
-  for i in 0..test_count { reply = ask(client, "result t{i} fail") }
+  for i in 0..test_count { reply = expect_ok(client, "result t{i} fail") }
 
   left = copy reply.lines()[0]
   for i in 0..test_count {
-    reply = ask(client, "discard t{i}")
+    reply = expect_ok(client, "discard t{i}")
     if not reply.starts_with("{left}\ndone\n") { panic("a discarded test was taken as not run") }
   }
 
@@ -98,33 +74,29 @@ fn discard_results(client: net.Conn, opening: Str) {
 }
 
 fn main() {
-  port = settings.port("PORT") else panic("PORT isn't set")
-  io.save("catalog.json", large_catalog())
-  server = start_server(port)
+  port = server.first_port()
+  server.save_catalog(large_catalog())
+  child = server.start(port)
 
-  thorough = net.connect("127.0.0.1", port)
+  thorough = connect()
   symptoms = List.filled_by(symptom_count, i => "sym{i}").join(" ")
   if diagnose(thorough, "open van 1000000 {symptoms}") != test_count {
     panic("a test was left out")
   }
 
-  try_repairs(net.connect("127.0.0.1", port), "open truck 1000000 {symptoms}")
-  discard_results(net.connect("127.0.0.1", port), "open truck 1000000 {symptoms}")
+  try_repairs(connect(), "open truck 1000000 {symptoms}")
+  discard_results(connect(), "open truck 1000000 {symptoms}")
 
   // A third confirm, a third abandon, and a third hang up.
   _ = tasks.map_index(technician_count, i => {
-    client = net.connect("127.0.0.1", port)
+    client = connect()
     if diagnose(client, "open van 3") != 3 { panic("the budget wasn't used") }
-    if i % 3 == 0 { _ = ask(client, "confirm f7") }
-    if i % 3 == 1 { _ = ask(client, "abandon") }
+    if i % 3 == 0 { _ = expect_ok(client, "confirm f7") }
+    if i % 3 == 1 { _ = expect_ok(client, "abandon") }
   })
 
-  _ = exec.stop(server, :kill, 10s)
-  restarted = start_server(port)
-  priors = ask(net.connect("127.0.0.1", port), "priors van")
-  if priors.lines().filter(line => line.starts_with("repairs")) != ["repairs f7 100"] {
-    panic("the counts are wrong")
-  }
-
-  if exec.stop(restarted, :term, 10s) is not :exited(0) { panic("the server didn't stop cleanly") }
+  _ = exec.stop(child, :kill, 10s)
+  restarted = server.start(port)
+  if learned("van") != ["repairs f7 100"] { panic("the counts are wrong") }
+  server.stop(restarted)
 }
