@@ -2,7 +2,8 @@
 // needs more, and that could be an open session. So each connection is given room for the most that
 // it could ever hold, and a newcomer is turned away unless there's that much.
 //
-// The sizes are in bytes. They're estimates with some to spare, which test/crowding.stet tries.
+// The sizes are in bytes. They're estimates with some to spare. test/hundreds_fit.stet checks that
+// they aren't too high, and test/full_memory_ends_no_session.stet that they aren't too low.
 import runtime
 import serving
 import server/listener

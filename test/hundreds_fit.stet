@@ -1,4 +1,5 @@
-// Serves a catalog of 1.3 MB in 256 MB, to hundreds of technicians.
+// Checks that the server doesn't turn technicians away too soon. With a catalog of 1.3 MB, hundreds
+// of sessions have to fit in 256 MB, unless one model has all the faults.
 import net
 import tasks
 import ./support/catalogs { members }
