@@ -1,19 +1,25 @@
 // The catalogs that the server refuses to start on.
 import io
-import server/scenarios { run_command }
+import server/scenarios { remove_file, run_command }
 import /src/main {
   arguments, example_catalog, repair_catalog, small_catalog, with_server, with_server_stopped,
 }
-import ./client { send }
+import ./client { open_session, send }
+
+// Starts the server, and expects it to complain and exit with 2, without making its data folder.
+fn expect_no_start(complaint: Str) {
+  result = run_command("{arguments.join(" ")} --data repairs")
+  expect result.exit_code == 2
+  expect result.stderr.contains(complaint) and result.stdout == ""
+  expect not is_on_disk("repairs")
+}
+
+fn is_on_disk(path: Path) -> Bool { scenarios.main_host().run_function(() => io.exists(path)) }
 
 fn expect_bad_catalog(text: Str, complaint: Str) {
   with_server_stopped(text, () => {
-    result = run_command("{arguments.join(" ")} --data repairs")
-    expect result.exit_code == 2
-    expect result.stderr.contains(complaint) and result.stdout == ""
-    scenarios.main_host().run_function(() => {
-      expect io.exists("catalog.json") and not io.exists("repairs")
-    })
+    expect_no_start(complaint)
+    expect is_on_disk("catalog.json")
   })
 }
 
@@ -80,4 +86,27 @@ test "a catch-all fault is allowed once a symptom names it" with scenarios {
 test "a fault that's misspelled in its only model is reported as missing from it" with scenarios {
   catalog = with_van_faults("glow-plugs", "glow-plug")
   expect_bad_catalog(catalog, "no model has the fault glow-plugs")
+}
+
+test "a name may have 64 letters, and no more" with scenarios {
+  longest = "v".repeat(64)
+  with_server(example_catalog.replace("diesel-van", longest), () => {
+    _ = open_session("ann", "{longest} 30")
+    expect send("ann", "confirm battery") == ["confirmed {longest} battery", "ok"]
+  })
+
+  too_long = example_catalog.utf8_lossy().replace("diesel-van", "{longest}v")
+  expect_bad_catalog(too_long, "1 to 64 letters")
+}
+
+test "a misspelled field stops the server from starting" with scenarios {
+  catalog = example_catalog.utf8_lossy().replace("repair_minutes", "repair_minute")
+  expect_bad_catalog(catalog, "repair_minute")
+}
+
+test "a missing catalog stops the server from starting" with scenarios {
+  with_server_stopped(example_catalog, () => {
+    remove_file("catalog.json")
+    expect_no_start("catalog.json")
+  })
 }

@@ -1,7 +1,7 @@
 // Opening a session, and reporting results.
 import server/scenarios
-import /src/main { with_server }
-import ./client { refusal, send }
+import /src/main { example_catalog, with_server }
+import ./client { open_session, refusal, send }
 
 test "the catalog lists the models, the symptoms and the tests" with scenarios {
   with_server(() => {
@@ -74,5 +74,27 @@ test "a refused request leaves the session as it was" with scenarios {
 
     reply = send("ann", "result draw pass")
     expect reply[0] == "left 45" and reply == send("bo", "result draw pass")
+  })
+}
+
+test "a refused `open` gives the first reason that applies" with scenarios {
+  with_server(example_catalog, () => {
+    expect refusal("ann", "open boat soon nonsense") == "bad_arguments"
+    expect refusal("ann", "open boat 30 nonsense") == "unknown_symptom"
+    expect refusal("ann", "open boat 30 no-crank") == "unknown_model"
+    expect refusal("ann", "open Diesel-Van 30") == "unknown_model"
+
+    _ = open_session("ann", "diesel-van 30 no-crank")
+    expect refusal("ann", "open boat 30 nonsense") == "session_open"
+  })
+}
+
+test "`catalog` and `priors` ignore the open session, and leave it as it was" with scenarios {
+  with_server(example_catalog, () => {
+    _ = open_session("ann", "diesel-van 30 no-crank")
+    for line in ["catalog", "priors petrol-hatchback"] { expect send("ann", line).last() == "ok" }
+    expect send("ann", "priors diesel-van")[0] == "fault battery 0.1905"
+    expect send("ann", "result battery-load fail")[..3]
+      == ["left 25", "next charging-voltage 5 0.229587", "fault battery 0.9095"]
   })
 }
