@@ -55,7 +55,7 @@ pub spec fn Catalog.names_every_fault(self) -> Bool {
 
 // Finds a fault that has odds but belongs to no model. That's likely to be a misspelling, which
 // would silently give the real fault the wrong odds.
-pub fn Catalog.stray_fault(self) -> Text? {
+pub fn Catalog.fault_in_no_model(self) -> Text? {
   var faults = Set<Name>()
   for _, model in @models { faults.extend(model.faults.keys()) }
 
@@ -69,8 +69,8 @@ pub fn Catalog.stray_fault(self) -> Text? {
 }
 
 // Finds the first model and fault that no symptom or test names. That's likely to be a misspelling
-// too, which `stray_fault` misses if another model has the right name.
-pub fn Catalog.unnamed_fault(self) -> (Text, Text)? {
+// too, which `fault_in_no_model` misses if another model has the right name.
+pub fn Catalog.fault_in_no_odds(self) -> (Text, Text)? {
   claim (result is none) == @names_every_fault()
   claim if result is some((name, fault)) {
     @models.get(name) is some(model) and model.faults.has(fault) and not @names(fault)

@@ -35,11 +35,11 @@ fn read_catalog(file: Path) -> Catalog {
   claim if succeeds { result.names_every_fault() }
 
   catalog = settings.json_file<Catalog>(file)
-  if catalog.stray_fault() is some(fault) {
+  if catalog.fault_in_no_model() is some(fault) {
     fail config.invalid("--catalog", "no model has the fault {fault}")
   }
 
-  if catalog.unnamed_fault() is some((model, fault)) {
+  if catalog.fault_in_no_odds() is some((model, fault)) {
     fail config.invalid(
       "--catalog",
       "the model {model} has the fault {fault}, which no symptom or test names. If it's meant as a catch-all, name it under any `given`, with the same percentage as `otherwise`",

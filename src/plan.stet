@@ -14,9 +14,10 @@ data Step { fault: Name, minutes: Cost, likelihood: Integer }
 
 // `steps` has the repairs with the highest probability per minute first. The proofs can't follow
 // that sort, so the one to advise is picked separately.
-pub type Plan { pub readonly first: Repair, steps: List<Step> }
+pub type Plan { pub readonly first: Fix, steps: List<Step> }
 
-pub data Repair { fault: Name, minutes: Cost }
+// The repair that the `fix` line advises.
+pub data Fix { fault: Name, minutes: Cost }
 
 // Bayes' rule: a fault's probability is in proportion to its count times each finding's chance.
 pub spec fn bayes_weight(prior: Prior, findings: [Finding]) -> Int {
@@ -28,7 +29,7 @@ pub spec fn bayes_weight(prior: Prior, findings: [Finding]) -> Int {
 
 // Whether it's for one of these faults, with that fault's time, and no other repair is likelier to
 // cure the vehicle per minute. Those of earlier faults have to be less likely.
-pub spec fn Repair.is_best(
+pub spec fn Fix.is_best(
   self,
   priors: [Prior],
   findings: [Finding],
@@ -54,7 +55,7 @@ pub fn Plan.new(priors: [Prior], findings: [Finding], repair_minutes: Map<Name, 
   })
 
   Step { fault, minutes, .. } = steps[find_best(steps)]
-  Plan { first: Repair { fault, minutes }, steps: in_order(steps) }
+  Plan { first: Fix { fault, minutes }, steps: in_order(steps) }
 }
 
 fn likelihood(prior: Prior, findings: [Finding]) -> Integer {
