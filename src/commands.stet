@@ -69,12 +69,12 @@ pub fn Technician.answer(edit self, request: Request, catalog: Catalog) -> Text 
     @job is some(job) and result == "session {job.admission.session}\n{job.advice(catalog)}"
   }
 
-  claim if succeeds and request is :report(_, _) | :discard(_) | :tried(_) {
+  claim if succeeds and request is :result(_, _) | :discard(_) | :tried(_) {
     @job is some(job) and result == job.advice(catalog)
   }
 
   // A result is always taken if there's a session, and the test exists and has none standing.
-  claim if request is :report(name, _) {
+  claim if request is :result(name, _) {
     succeeds
       == ((old self).has_session()
         and catalog.tests.has(name)
@@ -105,7 +105,7 @@ pub fn Technician.answer(edit self, request: Request, catalog: Catalog) -> Text 
 
   // **Each result that's accepted costs its test's minutes, and nothing gives any back.**
   claim if old @job is some(earlier) and @job is some(job) {
-    charge = if succeeds and request is :report(name, _) { catalog.tests[name].minutes } else { 0 }
+    charge = if succeeds and request is :result(name, _) { catalog.tests[name].minutes } else { 0 }
     job.session.minutes_left() == earlier.session.minutes_left() - charge
   }
 
@@ -167,9 +167,9 @@ pub fn Technician.answer(edit self, request: Request, catalog: Catalog) -> Text 
 
   lines = tasks.limit_waits(patience, () => match request {
     :open(model, budget, symptoms) => @open(model, budget, symptoms, catalog)
-    :report(name, outcome) => @report(name, outcome, catalog)
+    :result(name, outcome) => @add_result(name, outcome, catalog)
     :discard(name) => @discard(name, catalog)
-    :tried(fault) => @rule_out(fault, catalog)
+    :tried(fault) => @add_tried(fault, catalog)
     :confirm(fault) => @confirm(fault, catalog)
     :abandon(session) => @abandon(session)
     :priors(model) => show_priors(model, catalog)
@@ -209,18 +209,18 @@ fn Technician.open(
   lines
 }
 
-fn Technician.report(edit self, name: Str, outcome: Outcome, catalog: Catalog) -> Text {
+fn Technician.add_result(edit self, name: Str, outcome: Outcome, catalog: Catalog) -> Text {
   proved require @is_up_to_date(catalog)
   claim succeeds
     == ((old self).has_session()
       and catalog.tests.has(name)
       and not (old @worksheet).has_result(name))
-  claim if succeeds { @has_taken(:report(name, outcome), catalog) }
+  claim if succeeds { @has_taken(:result(name, outcome), catalog) }
 
   edit job = @job else fail Refusal.no_session
   proof worksheet.results_agree(@worksheet, job.session, name, catalog)
   run = catalog.tests.get(name) else fail Refusal.unknown_test
-  job.session.record(name, run, outcome) catch _ { fail Refusal.already_run }
+  job.session.add_result(name, run, outcome) catch _ { fail Refusal.already_run }
   job.advice(catalog)
 }
 
@@ -237,13 +237,13 @@ fn Technician.discard(edit self, name: Str, catalog: Catalog) -> Text {
   job.advice(catalog)
 }
 
-fn Technician.rule_out(edit self, fault: Str, catalog: Catalog) -> Text {
+fn Technician.add_tried(edit self, fault: Str, catalog: Catalog) -> Text {
   proved require @is_up_to_date(catalog)
   claim succeeds == ((old self).has_session() and (old @worksheet).may_try(fault, catalog))
   claim if succeeds { @has_taken(:tried(fault), catalog) }
 
   edit job = @job else fail Refusal.no_session
-  job.session.rule_out(fault) catch reason {
+  job.session.add_tried(fault) catch reason {
     fail match reason {
       :unknown_fault => Refusal.unknown_fault
       :already_tried => Refusal.already_tried

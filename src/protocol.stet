@@ -9,7 +9,7 @@ import ./session { Budget, Outcome, Session }
 
 pub type Request =
   | open(model: Text, budget: Budget, symptoms: Set<Text>)
-  | report(name: Text, outcome: Outcome)
+  | result(name: Text, outcome: Outcome)
   | discard(name: Text)
   | tried(fault: Text)
   | confirm(fault: Text)
@@ -51,14 +51,14 @@ pub fn parse(line: [u8]) -> Request fails Refusal {
   // A line is a confirmation exactly if it says so, and likewise a result, a discard or a repair
   // that was tried.
   claim (succeeds and result is :confirm(_)) == (typed is ["confirm", _])
-  claim (succeeds and result is :report(_, _)) == (typed is ["result", _, "pass" | "fail"])
+  claim (succeeds and result is :result(_, _)) == (typed is ["result", _, "pass" | "fail"])
   claim (succeeds and result is :discard(_)) == (typed is ["discard", _])
   claim (succeeds and result is :tried(_)) == (typed is ["tried", _])
 
   // A request has the words that were typed.
   claim if succeeds and result is :confirm(fault) | :tried(fault) { fault == typed[1] }
   claim if succeeds and result is :discard(name) { name == typed[1] }
-  claim if succeeds and result is :report(name, outcome) {
+  claim if succeeds and result is :result(name, outcome) {
     name == typed[1] and (outcome is :failed) == (typed[2] == "fail")
   }
 
@@ -87,8 +87,8 @@ pub fn parse(line: [u8]) -> Request fails Refusal {
       // It's a Set so that a symptom that's named twice isn't weighed twice.
       :open(model, budget, Set.of(words[3..].map(word => copy word)))
     }
-    ["result", name, "pass"] => :report(name, :passed)
-    ["result", name, "fail"] => :report(name, :failed)
+    ["result", name, "pass"] => :result(name, :passed)
+    ["result", name, "fail"] => :result(name, :failed)
     ["discard", name] => :discard(name)
     ["tried", fault] => :tried(fault)
     ["confirm", fault] => :confirm(fault)

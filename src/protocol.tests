@@ -1,7 +1,7 @@
 test "a request's words may be spaced in any way" {
   expect parse(" open\tvan  60 dim clicks dim ") == :open("van", 60, Set.of(["dim", "clicks"]))
   expect parse("open van 1000000") == :open("van", 1_000_000, Set())
-  expect parse("result volts fail") == :report("volts", :failed)
+  expect parse("result volts fail") == :result("volts", :failed)
   expect parse("discard  volts ") == :discard("volts")
   expect parse("tried  pump ") == :tried("pump")
 }

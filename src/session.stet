@@ -50,7 +50,7 @@ pub fn Session.has_result(self, name: Name) -> Bool {
 }
 
 // Takes the result of any test, whether or not it was the one suggested.
-pub fn Session.record(edit self, name: Name, run: Test, outcome: Outcome) fails AlreadyRun {
+pub fn Session.add_result(edit self, name: Name, run: Test, outcome: Outcome) fails AlreadyRun {
   // A result is taken unless one stands, and its test is then remembered and charged for.
   claim succeeds == not (old self).has_result(name)
   claim @tests_run.has(name)
@@ -93,7 +93,7 @@ pub fn Session.discard(edit self, name: Name) fails NoResult {
 }
 
 // Takes the news that this fault's repair didn't cure the vehicle.
-pub fn Session.rule_out(edit self, fault: Str) fails CannotRuleOut {
+pub fn Session.add_tried(edit self, fault: Str) fails CannotRuleOut {
   // It's refused for the first reason that applies, and then nothing changes.
   claim if every prior in @priors { prior.fault != fault } {
     fails :unknown_fault

@@ -16,18 +16,20 @@ fn van(budget: Budget) -> Session {
 
 fn Session.next_name(self) -> Text { @suggest(tests())?.name else "none" }
 
-fn Session.report(edit self, name: Name, outcome: Outcome) { @record(name, tests()[name], outcome) }
+fn Session.run_test(edit self, name: Name, outcome: Outcome) {
+  @add_result(name, tests()[name], outcome)
+}
 
 test "a quick test comes before a slow one that would reveal more" {
   var session = van(60)
   expect session.belief().expected_gain(tests()["pressure"].failure) > 531_004
   expect session.suggest(tests()) == Suggestion { name: "volts", minutes: 5, gain: 531_004 }
 
-  session.report("volts", :passed)
+  session.run_test("volts", :passed)
   expect session.next_name() == "draw"
-  session.report("draw", :passed)
+  session.run_test("draw", :passed)
   expect session.next_name() == "pressure"
-  session.report("pressure", :failed)
+  session.run_test("pressure", :failed)
   expect session.next_name() == "none"
   expect session.ranking()[0].fault == "pump" and session.minutes_left() == 15
 }
@@ -40,15 +42,15 @@ test "a test may use the last minute, and no more" {
 
 test "a test that didn't fit still counts as evidence, and ends the suggestions" {
   var session = van(20)
-  session.report("pressure", :failed)
+  session.run_test("pressure", :failed)
   expect session.minutes_left() == -10 and session.next_name() == "none"
   expect session.ranking()[0].fault == "pump"
 }
 
 test "a second result for a test is refused" {
   var session = van(60)
-  session.report("volts", :failed)
-  expect session.report("volts", :passed) fails AlreadyRun {}
+  session.run_test("volts", :failed)
+  expect session.run_test("volts", :passed) fails AlreadyRun {}
   expect session.ranking()[0].probability == 0.9 and session.minutes_left() == 55
 }
 
@@ -61,7 +63,7 @@ test "a tie goes to the earlier test, and an empty catalog suggests nothing" {
 test "a test that can't tell the model's faults apart is never suggested" {
   var cart =
     Session([Prior { fault: "battery", count: 1 }, Prior { fault: "motor", count: 1 }], [], 60)
-  cart.report("volts", :passed)
+  cart.run_test("volts", :passed)
   expect cart.next_name() == "none"
 }
 
@@ -72,7 +74,7 @@ test "following the suggestions repeats nothing and stays in budget" (
   var session = van(budget), names = List<Text>(), spent = 0
   while session.suggest(tests()) is some(next) {
     expect not names.has(next.name)
-    session.report(next.name, if failures[names.size] { :failed } else { :passed })
+    session.run_test(next.name, if failures[names.size] { :failed } else { :passed })
     names.push(next.name)
     spent += tests()[next.name].minutes
     expect spent <= budget
@@ -85,14 +87,14 @@ fn Session.shown(self) -> Text {
 
 test "faults that were tried come last, in the catalog's order, and the last can't be tried" {
   var session = van(60)
-  session.rule_out("pump")
+  session.add_tried("pump")
   expect session.shown() == "battery 0.6667, starter 0.3333, pump 0.0000"
-  session.rule_out("battery")
+  session.add_tried("battery")
   expect session.shown() == "starter 1.0000, battery 0.0000, pump 0.0000"
 
-  expect session.rule_out("motor") fails :unknown_fault
-  expect session.rule_out("pump") fails :already_tried
-  expect session.rule_out("starter") fails :last_fault
+  expect session.add_tried("motor") fails :unknown_fault
+  expect session.add_tried("pump") fails :already_tried
+  expect session.add_tried("starter") fails :last_fault
   expect session.shown() == "starter 1.0000, battery 0.0000, pump 0.0000"
   expect session.next_name() == "none" and session.minutes_left() == 60
 }
@@ -103,7 +105,7 @@ test "the faults that remain keep their proportions, however unlikely they were"
   expect session.shown() == "pump 1.0000, battery 0.0000, starter 0.0000"
   expect session.next_name() == "none"
 
-  session.rule_out("pump")
+  session.add_tried("pump")
   expect session.shown() == "battery 0.6667, starter 0.3333, pump 0.0000"
   expect session.next_name() == "volts"
 }
@@ -111,6 +113,6 @@ test "the faults that remain keep their proportions, however unlikely they were"
 test "a fault that was tried is listed below one that's only shown as 0" {
   sign = Odds { given: Frozen.of(Map.of_pairs([("pump", 1)])), otherwise: 99 }
   var session = Session(van(60).priors, List.filled(500, sign), 60)
-  session.rule_out("battery")
+  session.add_tried("battery")
   expect session.shown() == "starter 1.0000, pump 0.0000, battery 0.0000"
 }

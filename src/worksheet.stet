@@ -31,7 +31,7 @@ pub spec fn Worksheet.with_request(self, request: Request) -> Worksheet {
       standing: [],
       tried: [],
     }
-    :report(name, outcome) => Worksheet {
+    :result(name, outcome) => Worksheet {
       ..self,
       reports: @reports + [Report { name, outcome }],
       standing: @standing + [Report { name, outcome }],
@@ -216,10 +216,10 @@ pub proof fn discarded_result_has_no_effect(
   // Otherwise the bad reading, or a second one, would have been refused.
   require not sheet.has_result(name)
   require every request in meanwhile {
-    if request is :report(other, _) { other != name }
+    if request is :result(other, _) { other != name }
   }
 
-  require sheet.with_request(:report(name, outcome))
+  require sheet.with_request(:result(name, outcome))
     .with_requests(meanwhile)
     .with_request(:discard(name))
     .with_requests(afterward)
@@ -230,7 +230,7 @@ pub proof fn discarded_result_has_no_effect(
   // **A result that I've discarded has no effect on the probabilities that I'm shown.**
   claim if misled.ranking() returns shown and spared.ranking() returns due { shown == due }
 
-  reported = sheet.with_request(:report(name, outcome))
+  reported = sheet.with_request(:result(name, outcome))
   discarded = reported.with_requests(meanwhile).with_request(:discard(name))
   unreported = sheet.with_requests(meanwhile)
   discard_undoes_report(sheet, name, outcome, meanwhile)
@@ -256,10 +256,10 @@ proof fn discard_undoes_report(
 ) {
   require not sheet.has_result(name)
   require every request in meanwhile {
-    if request is :report(other, _) { other != name }
+    if request is :result(other, _) { other != name }
   }
 
-  claim sheet.with_request(:report(name, outcome))
+  claim sheet.with_request(:result(name, outcome))
     .with_requests(meanwhile)
     .with_request(:discard(name))
     .has_evidence_of(sheet.with_requests(meanwhile))
@@ -268,7 +268,7 @@ proof fn discard_undoes_report(
     earlier = meanwhile[..meanwhile.size - 1]
     discard_undoes_report(sheet, name, outcome, earlier)
     discard_commutes(
-      sheet.with_request(:report(name, outcome)).with_requests(earlier),
+      sheet.with_request(:result(name, outcome)).with_requests(earlier),
       name,
       latest,
     )
@@ -276,7 +276,7 @@ proof fn discard_undoes_report(
 }
 
 proof fn discard_commutes(sheet: Worksheet, name: Text, request: Request) {
-  require if request is :report(other, _) { other != name }
+  require if request is :result(other, _) { other != name }
   claim sheet
     .with_request(request)
     .with_request(:discard(name))

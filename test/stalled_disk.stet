@@ -48,7 +48,7 @@ table Trial | is_in_session: Bool | line: Str          | reply: Str          | w
   priors    | false               | "priors van"       | "error unavailable" | patience
   confirm   | true                | "confirm starter"  | "error unavailable" | patience
   abandon   | true                | "abandon"          | "error unavailable" | patience
-  report    | true                | "result draw pass" | "left 50"           | 0s
+  result    | true                | "result draw pass" | "left 50"           | 0s
   discard   | true                | "discard volts"    | "left 55"           | 0s
   tried     | true                | "tried pump"       | "left 60"           | 0s
   catalog   | false               | "catalog"          | "model van"         | 0s

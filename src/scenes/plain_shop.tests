@@ -196,7 +196,7 @@ type Bay = ann | bo
 
 type Action =
   | open(Opening)
-  | report(Report)
+  | result(Report)
   | discard(Check)
   | tried(Fault)
   | confirm(Fault)
@@ -237,7 +237,7 @@ fn Shop.open(edit self, bay: Bay, opening: Opening) {
   @bays[Int(bay)] = BayState { id: reply[0].trim_prefix("session "), visit }
 }
 
-fn Shop.report(edit self, bay: Bay, report: Report) {
+fn Shop.add_result(edit self, bay: Bay, report: Report) {
   line = "result {report.check.name} {if report.has_failed { "fail" } else { "pass" }}"
   edit visit = @bays[Int(bay)].visit else {
     expect refusal(bay.name, line) == "no_session"
@@ -268,7 +268,7 @@ fn Shop.discard(edit self, bay: Bay, check: Check) {
   }
 }
 
-fn Shop.try_repair(edit self, bay: Bay, fault: Fault) {
+fn Shop.add_tried(edit self, bay: Bay, fault: Fault) {
   line = "tried {fault.name}"
   edit visit = @bays[Int(bay)].visit else {
     expect refusal(bay.name, line) == "no_session"
@@ -313,9 +313,9 @@ fn Shop.confirm(edit self, bay: Bay, fault: Fault) {
 fn Shop.act(edit self, bay: Bay, action: Action) {
   match action {
     :open(opening) => @open(bay, opening)
-    :report(report) => @report(bay, report)
+    :result(report) => @add_result(bay, report)
     :discard(check) => @discard(bay, check)
-    :tried(fault) => @try_repair(bay, fault)
+    :tried(fault) => @add_tried(bay, fault)
     :confirm(fault) => @confirm(bay, fault)
     :abandon => if @bays[Int(bay)].visit.take() is none {
       expect refusal(bay.name, "abandon") == "no_session"
@@ -387,7 +387,7 @@ test "the advice follows every order and outcome of the tests" with scenarios {
 
           for i in 0..3 {
             check = Check.all[(Int(first) + step * i) % 3]
-            shop.report(:ann, Report { check, has_failed: (outcomes >> i) % 2 == 1 })
+            shop.add_result(:ann, Report { check, has_failed: (outcomes >> i) % 2 == 1 })
           }
 
           shop.confirm(:ann, model.faults()[outcomes % model.faults().size])
@@ -407,11 +407,11 @@ test "the advice follows repairs that are tried between the tests" with scenario
       for outcomes in 0..8 {
         shop.open(:ann, Opening { model, budget: u8(outcomes % 3), symptoms: [:dim] })
         for i, check in Check.all {
-          shop.try_repair(:ann, Fault.all[(first + 3 * i) % 4])
-          shop.report(:ann, Report { check, has_failed: (outcomes >> i) % 2 == 1 })
+          shop.add_tried(:ann, Fault.all[(first + 3 * i) % 4])
+          shop.add_result(:ann, Report { check, has_failed: (outcomes >> i) % 2 == 1 })
         }
 
-        for fault in Fault.all { shop.try_repair(:ann, fault) }
+        for fault in Fault.all { shop.add_tried(:ann, fault) }
         shop.confirm(:ann, model.faults()[outcomes % model.faults().size])
       }
     }
@@ -429,13 +429,13 @@ test "the advice follows results that are discarded and taken again" with scenar
       for outcomes in 0..8 {
         shop.open(:ann, Opening { model, budget: u8(budget), symptoms: [:clicks] })
         for i, check in Check.all {
-          shop.report(:ann, Report { check, has_failed: (outcomes >> i) % 2 == 1 })
+          shop.add_result(:ann, Report { check, has_failed: (outcomes >> i) % 2 == 1 })
           shop.discard(:ann, bad)
         }
 
-        shop.try_repair(:ann, Fault.all[outcomes % 4])
+        shop.add_tried(:ann, Fault.all[outcomes % 4])
         for has_failed in [true, false] {
-          for check in Check.all { shop.report(:ann, Report { check, has_failed }) }
+          for check in Check.all { shop.add_result(:ann, Report { check, has_failed }) }
           for check in Check.all { shop.discard(:ann, check) }
         }
 
