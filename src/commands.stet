@@ -6,7 +6,8 @@ import ./belief { Belief, Prior }
 import ./catalog { Catalog, Model }
 import ./history { Repair }
 import ./keeper { Admission }
-import ./protocol { Refusal, Request }
+import ./protocol { Request }
+import ./refusal { Refusal }
 import ./room
 import ./session { Budget, Outcome, Session }
 import ./session_id
@@ -220,7 +221,7 @@ fn Technician.add_result(edit self, name: Str, outcome: Outcome, catalog: Catalo
   edit job = @job else fail Refusal.no_session
   proof worksheet.results_agree(@worksheet, job.session, name, catalog)
   run = catalog.tests.get(name) else fail Refusal.unknown_test
-  job.session.add_result(name, run, outcome) catch _ { fail Refusal.already_run }
+  job.session.add_result(name, run, outcome)
   job.advice(catalog)
 }
 
@@ -233,7 +234,7 @@ fn Technician.discard(edit self, name: Str, catalog: Catalog) -> Text {
   proof worksheet.results_agree(@worksheet, job.session, name, catalog)
   proof worksheet.discards_agree(@worksheet, job.session.findings, name, catalog)
   if not catalog.tests.has(name) { fail Refusal.unknown_test }
-  job.session.discard(name) catch _ { fail Refusal.no_result }
+  job.session.discard(name)
   job.advice(catalog)
 }
 
@@ -243,14 +244,7 @@ fn Technician.add_tried(edit self, fault: Str, catalog: Catalog) -> Text {
   claim if succeeds { @has_taken(:tried(fault), catalog) }
 
   edit job = @job else fail Refusal.no_session
-  job.session.add_tried(fault) catch reason {
-    fail match reason {
-      :unknown_fault => Refusal.unknown_fault
-      :already_tried => Refusal.already_tried
-      :last_fault => Refusal.last_fault
-    }
-  }
-
+  job.session.add_tried(fault)
   job.advice(catalog)
 }
 

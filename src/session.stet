@@ -2,6 +2,7 @@
 import ./belief { Belief, Finding, Gain, Prior, Ranked }
 import ./catalog { Cost, Name, Odds, Test }
 import ./plan { Plan }
+import ./refusal { Refusal }
 
 pub type Budget = Int where 0 <= it <= 1_000_000  // in minutes
 
@@ -25,12 +26,6 @@ pub type Session {
 
 pub data Suggestion { name: Name, minutes: Cost, gain: Gain }
 
-pub data AlreadyRun {}
-
-pub data NoResult {}
-
-pub type CannotRuleOut = unknown_fault | already_tried | last_fault
-
 // A symptom that wasn't mentioned tells nothing, since nobody may have looked for it.
 pub fn Session.new(take priors: List<Prior>, symptoms: [Odds], budget: Budget) -> Session {
   require not priors.is_empty()
@@ -50,9 +45,9 @@ pub fn Session.has_result(self, name: Name) -> Bool {
 }
 
 // Takes the result of any test, whether or not it was the one suggested.
-pub fn Session.add_result(edit self, name: Name, run: Test, outcome: Outcome) fails AlreadyRun {
+pub fn Session.add_result(edit self, name: Name, run: Test, outcome: Outcome) fails Refusal {
   // A result is taken unless one stands, and its test is then remembered and charged for.
-  claim succeeds == not (old self).has_result(name)
+  claim if (old self).has_result(name) { fails :already_run } else { succeeds }
   claim @tests_run.has(name)
   claim every earlier in old @tests_run { @tests_run.has(earlier) }
   claim if succeeds { @minutes_left() == old @minutes_left() - run.minutes }
@@ -70,7 +65,7 @@ pub fn Session.add_result(edit self, name: Name, run: Test, outcome: Outcome) fa
 
   claim every known in @tests_run { known == name or (old @tests_run).has(known) }
 
-  if @has_result(name) { fail AlreadyRun {} }
+  if @has_result(name) { fail Refusal.already_run }
   @tests_run.add(name)
   @minutes_spent += run.minutes
   @findings.push(Finding { odds: run.failure, is_present: outcome is :failed, test_name: name })
@@ -78,22 +73,22 @@ pub fn Session.add_result(edit self, name: Name, run: Test, outcome: Outcome) fa
 
 // Throws away a test's result. The test has still been run, so its minutes stay spent and it's
 // never suggested again.
-pub fn Session.discard(edit self, name: Name) fails NoResult {
-  claim succeeds == (old self).has_result(name)
+pub fn Session.discard(edit self, name: Name) fails Refusal {
+  claim if (old self).has_result(name) { succeeds } else { fails :no_result }
   claim if fails { identical(self, old self) }
 
   // **That result is taken out of the findings, and all else stands,** including the minutes spent.
   claim identical(@findings, (old @findings).filter(finding => finding.test_name != name))
   claim identical(self, Session { ..old self, findings: @findings })
 
-  if not @has_result(name) { fail NoResult {} }
+  if not @has_result(name) { fail Refusal.no_result }
 
   // The others keep their order, so that a Belief's floats add up just as they would have.
   @findings.retain(finding => finding.test_name != name)
 }
 
 // Takes the news that this fault's repair didn't cure the vehicle.
-pub fn Session.add_tried(edit self, fault: Str) fails CannotRuleOut {
+pub fn Session.add_tried(edit self, fault: Str) fails Refusal {
   // It's refused for the first reason that applies, and then nothing changes.
   claim if every prior in @priors { prior.fault != fault } {
     fails :unknown_fault
@@ -118,10 +113,9 @@ pub fn Session.add_tried(edit self, fault: Str) fails CannotRuleOut {
   claim identical(@tests_run, old @tests_run)
   claim identical(@priors, old @priors) and identical(@findings, old @findings)
 
-  ruled_out =
-    @priors.first_where(prior => prior.fault == fault) else fail CannotRuleOut.unknown_fault
-  if @tried.has(fault) { fail CannotRuleOut.already_tried }
-  if @untried().all(prior => prior.fault == fault) { fail CannotRuleOut.last_fault }
+  ruled_out = @priors.first_where(prior => prior.fault == fault) else fail Refusal.unknown_fault
+  if @tried.has(fault) { fail Refusal.already_tried }
+  if @untried().all(prior => prior.fault == fault) { fail Refusal.last_fault }
   @tried.add(ruled_out.fault)
 }
 

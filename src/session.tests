@@ -50,7 +50,7 @@ test "a test that didn't fit still counts as evidence, and ends the suggestions"
 test "a second result for a test is refused" {
   var session = van(60)
   session.run_test("volts", :failed)
-  expect session.run_test("volts", :passed) fails AlreadyRun {}
+  expect session.run_test("volts", :passed) fails :already_run
   expect session.ranking()[0].probability == 0.9 and session.minutes_left() == 55
 }
 

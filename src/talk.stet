@@ -4,7 +4,8 @@ import sockets { Sockets }
 import server/listener
 import ./catalog { Catalog }
 import ./commands { Technician }
-import ./protocol { Refusal, Request }
+import ./protocol { Request }
+import ./refusal { Refusal }
 import ./room { Room }
 
 const max_line_size = 16 << 10
