@@ -5,19 +5,19 @@ import ./catalog { Catalog, Odds }
 import ./protocol { Request }
 import ./session { Outcome, Session }
 
-pub spec data Report { name: Text, outcome: Outcome }
+pub spec data TestResult { name: Text, outcome: Outcome }
 
 pub spec data Worksheet {
   model: Text,
   budget: Int,
   symptoms: List<Text>,
-  reports: List<Report>,   // every result that was accepted
-  standing: List<Report>,  // those that haven't been discarded
+  accepted: List<TestResult>,  // every result that was accepted
+  standing: List<TestResult>,  // those that haven't been discarded
   tried: List<Text>,
 }
 
 pub spec fn blank() -> Worksheet {
-  Worksheet { model: "", budget: 0, symptoms: [], reports: [], standing: [], tried: [] }
+  Worksheet { model: "", budget: 0, symptoms: [], accepted: [], standing: [], tried: [] }
 }
 
 // The worksheet once this request has been accepted.
@@ -27,18 +27,18 @@ pub spec fn Worksheet.with_request(self, request: Request) -> Worksheet {
       model,
       budget,
       symptoms: symptoms.keys(),
-      reports: [],
+      accepted: [],
       standing: [],
       tried: [],
     }
     :result(name, outcome) => Worksheet {
       ..self,
-      reports: @reports + [Report { name, outcome }],
-      standing: @standing + [Report { name, outcome }],
+      accepted: @accepted + [TestResult { name, outcome }],
+      standing: @standing + [TestResult { name, outcome }],
     }
     :discard(name) => Worksheet {
       ..self,
-      standing: @standing.filter(report => report.name != name),
+      standing: @standing.filter(test_result => test_result.name != name),
     }
     :tried(fault) => Worksheet { ..self, tried: @tried + [fault] }
     :confirm(_) | :abandon(_) | :priors(_) | :catalog | :quit => self
@@ -46,11 +46,11 @@ pub spec fn Worksheet.with_request(self, request: Request) -> Worksheet {
 }
 
 pub spec fn Worksheet.has_run(self, name: Str) -> Bool {
-  @reports.any(report => report.name == name)
+  @accepted.any(test_result => test_result.name == name)
 }
 
 pub spec fn Worksheet.has_result(self, name: Str) -> Bool {
-  @standing.any(report => report.name == name)
+  @standing.any(test_result => test_result.name == name)
 }
 
 pub spec fn Worksheet.may_have(self, fault: Str, catalog: Catalog) -> Bool {
@@ -66,7 +66,7 @@ pub spec fn Worksheet.may_try(self, fault: Str, catalog: Catalog) -> Bool {
 }
 
 pub spec fn Worksheet.minutes_spent(self, catalog: Catalog) -> Int {
-  @reports.sum(report => catalog.tests.get(report.name)?.minutes else 0)
+  @accepted.sum(test_result => catalog.tests.get(test_result.name)?.minutes else 0)
 }
 
 // Whether the session holds all of this, and nothing else.
@@ -86,7 +86,7 @@ spec fn Worksheet.has_suspects_of(self, session: Session, catalog: Catalog) -> B
 spec fn Worksheet.has_tests_of(self, session: Session, catalog: Catalog) -> Bool {
   session.budget == @budget
     and session.minutes_spent == @minutes_spent(catalog)
-    and every report in @reports { session.tests_run.has(report.name) }
+    and every test_result in @accepted { session.tests_run.has(test_result.name) }
     and every name in session.tests_run { @has_run(name) }
 }
 
@@ -100,7 +100,7 @@ spec fn Worksheet.has_findings_of(self, findings: [Finding], catalog: Catalog) -
 
 spec fn Worksheet.entries(self, catalog: Catalog) -> [Entry] {
   @symptoms.map(name => symptom_entry(name, catalog))
-    + @standing.map(report => report.entry(catalog))
+    + @standing.map(test_result => test_result.entry(catalog))
 }
 
 // A finding as the worksheet has it. Its odds are none if the catalog lacks its name.
@@ -114,7 +114,7 @@ spec fn symptom_entry(name: Str, catalog: Catalog) -> Entry {
   Entry { odds: catalog.symptoms.get(name), is_present: true, test_name: none }
 }
 
-spec fn Report.entry(self, catalog: Catalog) -> Entry {
+spec fn TestResult.entry(self, catalog: Catalog) -> Entry {
   Entry {
     odds: catalog.tests.get(@name)?.failure,
     is_present: @outcome is :failed,
@@ -147,11 +147,13 @@ pub proof fn discards_agree(sheet: Worksheet, findings: [Finding], name: Text, c
     .has_findings_of(findings.filter(finding => finding.test_name != name), catalog)
 
   symptoms = sheet.symptoms.map(symptom => symptom_entry(symptom, catalog))
-  results = sheet.standing.map(report => report.entry(catalog))
+  results = sheet.standing.map(test_result => test_result.entry(catalog))
   filter_join(symptoms, results, entry => entry.test_name != name)
   prove identical(
     results.filter(entry => entry.test_name != name),
-    sheet.standing.filter(report => report.name != name).map(report => report.entry(catalog)),
+    sheet.standing
+      .filter(test_result => test_result.name != name)
+      .map(test_result => test_result.entry(catalog)),
   )
   prove identical(
     findings.map(finding => entry_of(finding)).filter(entry => entry.test_name != name),
@@ -233,7 +235,7 @@ pub proof fn discarded_result_has_no_effect(
   reported = sheet.with_request(:result(name, outcome))
   discarded = reported.with_requests(meanwhile).with_request(:discard(name))
   unreported = sheet.with_requests(meanwhile)
-  discard_undoes_report(sheet, name, outcome, meanwhile)
+  discard_undoes_result(sheet, name, outcome, meanwhile)
   evidence_stays_alike(discarded, unreported, afterward)
   rankings_agree(
     discarded.with_requests(afterward),
@@ -248,7 +250,7 @@ spec fn Worksheet.has_evidence_of(self, other: Worksheet) -> Bool {
   @symptoms == other.symptoms and identical(@standing, other.standing) and @tried == other.tried
 }
 
-proof fn discard_undoes_report(
+proof fn discard_undoes_result(
   sheet: Worksheet,
   name: Text,
   outcome: Outcome,
@@ -266,7 +268,7 @@ proof fn discard_undoes_report(
 
   if meanwhile.last() is some(latest) {
     earlier = meanwhile[..meanwhile.size - 1]
-    discard_undoes_report(sheet, name, outcome, earlier)
+    discard_undoes_result(sheet, name, outcome, earlier)
     discard_commutes(
       sheet.with_request(:result(name, outcome)).with_requests(earlier),
       name,
@@ -285,14 +287,18 @@ proof fn discard_commutes(sheet: Worksheet, name: Text, request: Request) {
   if request is :discard(other) { removals_commute(sheet.standing, name, other) }
 }
 
-proof fn removals_commute(reports: [Report], a: Text, b: Text) {
+proof fn removals_commute(results: [TestResult], a: Text, b: Text) {
   claim identical(
-    reports.filter(report => report.name != a).filter(report => report.name != b),
-    reports.filter(report => report.name != b).filter(report => report.name != a),
+    results
+      .filter(test_result => test_result.name != a)
+      .filter(test_result => test_result.name != b),
+    results
+      .filter(test_result => test_result.name != b)
+      .filter(test_result => test_result.name != a),
   )
 
-  if reports.last() is some(last) {
-    earlier = reports[..reports.size - 1]
+  if results.last() is some(last) {
+    earlier = results[..results.size - 1]
     removals_commute(earlier, a, b)
   }
 }

@@ -55,7 +55,7 @@ fn Model.faults(self) -> List<Fault> { Fault.all.filter(fault => starting_count(
 // ## The advice for one vehicle
 
 data Repair { model: Model, fault: Fault }
-data Report { check: Check, has_failed: Bool }
+data TestResult { check: Check, has_failed: Bool }
 
 // All that the advice may depend on. `repairs` is those that were confirmed before it was opened.
 data Visit {
@@ -63,14 +63,16 @@ data Visit {
   budget: Int,
   symptoms: List<Symptom>,
   repairs: List<Repair>,
-  reports: List<Report> = [],
-  discarded: List<Check> = [],  // one for each report that was thrown away
+  standing: List<TestResult> = [],
+  discarded: List<Check> = [],  // one for each result that was thrown away
   tried: List<Fault> = [],
 }
 
 fn Visit.untried(self) -> List<Fault> { @model.faults().filter(fault => not @tried.has(fault)) }
 
-fn Visit.has_result(self, check: Check) -> Bool { @reports.any(report => report.check == check) }
+fn Visit.has_result(self, check: Check) -> Bool {
+  @standing.any(test_result => test_result.check == check)
+}
 
 fn Visit.has_run(self, check: Check) -> Bool { @has_result(check) or @discarded.has(check) }
 
@@ -83,9 +85,9 @@ fn Visit.weight(self, fault: Fault) -> Int {
     if @symptoms.has(symptom) { weight *= symptom_percent(symptom, fault) }
   }
 
-  for report in @reports {
-    percent = failure_percent(report.check, fault)
-    weight *= if report.has_failed { percent } else { 100 - percent }
+  for test_result in @standing {
+    percent = failure_percent(test_result.check, fault)
+    weight *= if test_result.has_failed { percent } else { 100 - percent }
   }
 
   weight
@@ -102,7 +104,7 @@ fn Visit.uncertainty(self) -> F64 {
 // The fall in a measure, averaged over both results of the check.
 fn Visit.fall(self, check: Check, measure: fn(Visit) -> F64) -> F64 {
   measure(self) - [true, false].sum(has_failed => {
-    later = Visit { ..self, reports: @reports + [Report { check, has_failed }] }
+    later = Visit { ..self, standing: @standing + [TestResult { check, has_failed }] }
     later.total_weight() / (100.0 * @total_weight()) * measure(later)
   })
 }
@@ -164,8 +166,9 @@ fn Visit.expect_repair_advice(self, fix_line: Str, do_line: Str, next: Check?) {
 
 // Expects the advice for this visit, and then `ok`.
 fn Visit.expect_advice(self, lines: [Text]) {
-  left =
-    @budget - @reports.sum(report => report.check.minutes) - @discarded.sum(check => check.minutes)
+  left = @budget
+    - @standing.sum(test_result => test_result.check.minutes)
+    - @discarded.sum(check => check.minutes)
   expect lines[0] == "left {left}" and lines.last() == "ok"
 
   choices = Check.all.filter(check => {
@@ -196,7 +199,7 @@ type Bay = ann | bo
 
 type Action =
   | open(Opening)
-  | result(Report)
+  | result(TestResult)
   | discard(Check)
   | tried(Fault)
   | confirm(Fault)
@@ -237,17 +240,17 @@ fn Shop.open(edit self, bay: Bay, opening: Opening) {
   @bays[Int(bay)] = BayState { id: reply[0].trim_prefix("session "), visit }
 }
 
-fn Shop.add_result(edit self, bay: Bay, report: Report) {
-  line = "result {report.check.name} {if report.has_failed { "fail" } else { "pass" }}"
+fn Shop.add_result(edit self, bay: Bay, test_result: TestResult) {
+  line = "result {test_result.check.name} {if test_result.has_failed { "fail" } else { "pass" }}"
   edit visit = @bays[Int(bay)].visit else {
     expect refusal(bay.name, line) == "no_session"
     return
   }
 
-  if visit.has_result(report.check) {
+  if visit.has_result(test_result.check) {
     expect refusal(bay.name, line) == "already_run"
   } else {
-    visit.reports.push(report)
+    visit.standing.push(test_result)
     visit.expect_advice(send(bay.name, line))
   }
 }
@@ -260,7 +263,7 @@ fn Shop.discard(edit self, bay: Bay, check: Check) {
   }
 
   if visit.has_result(check) {
-    visit.reports.retain(report => report.check != check)
+    visit.standing.retain(test_result => test_result.check != check)
     visit.discarded.push(check)
     visit.expect_advice(send(bay.name, line))
   } else {
@@ -313,7 +316,7 @@ fn Shop.confirm(edit self, bay: Bay, fault: Fault) {
 fn Shop.act(edit self, bay: Bay, action: Action) {
   match action {
     :open(opening) => @open(bay, opening)
-    :result(report) => @add_result(bay, report)
+    :result(test_result) => @add_result(bay, test_result)
     :discard(check) => @discard(bay, check)
     :tried(fault) => @add_tried(bay, fault)
     :confirm(fault) => @confirm(bay, fault)
@@ -387,7 +390,7 @@ test "the advice follows every order and outcome of the tests" with scenarios {
 
           for i in 0..3 {
             check = Check.all[(Int(first) + step * i) % 3]
-            shop.add_result(:ann, Report { check, has_failed: (outcomes >> i) % 2 == 1 })
+            shop.add_result(:ann, TestResult { check, has_failed: (outcomes >> i) % 2 == 1 })
           }
 
           shop.confirm(:ann, model.faults()[outcomes % model.faults().size])
@@ -408,7 +411,7 @@ test "the advice follows repairs that are tried between the tests" with scenario
         shop.open(:ann, Opening { model, budget: u8(outcomes % 3), symptoms: [:dim] })
         for i, check in Check.all {
           shop.add_tried(:ann, Fault.all[(first + 3 * i) % 4])
-          shop.add_result(:ann, Report { check, has_failed: (outcomes >> i) % 2 == 1 })
+          shop.add_result(:ann, TestResult { check, has_failed: (outcomes >> i) % 2 == 1 })
         }
 
         for fault in Fault.all { shop.add_tried(:ann, fault) }
@@ -429,13 +432,13 @@ test "the advice follows results that are discarded and taken again" with scenar
       for outcomes in 0..8 {
         shop.open(:ann, Opening { model, budget: u8(budget), symptoms: [:clicks] })
         for i, check in Check.all {
-          shop.add_result(:ann, Report { check, has_failed: (outcomes >> i) % 2 == 1 })
+          shop.add_result(:ann, TestResult { check, has_failed: (outcomes >> i) % 2 == 1 })
           shop.discard(:ann, bad)
         }
 
         shop.add_tried(:ann, Fault.all[outcomes % 4])
         for has_failed in [true, false] {
-          for check in Check.all { shop.add_result(:ann, Report { check, has_failed }) }
+          for check in Check.all { shop.add_result(:ann, TestResult { check, has_failed }) }
           for check in Check.all { shop.discard(:ann, check) }
         }
 
