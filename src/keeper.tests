@@ -26,7 +26,7 @@ fn main() {
       _ = listener.serve(
         "127.0.0.1",
         scenarios.port,
-        talk.options,
+        room.limit_connections(talk.options),
         _ => {},
         connection => talk.handle_connection(edit connection, catalog),
         talk.send_goodbye,

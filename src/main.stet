@@ -53,7 +53,7 @@ fn serve(address: net.Address, limits: listener.Options, catalog: Catalog) {
   has_listened = listener.serve(
     address.host,
     address.port,
-    room.fit(limits),
+    room.limit_connections(limits),
     port => Console.line("listening on {address.line_with_port(port)}"),
     connection => talk.handle_connection(edit connection, catalog),
     talk.send_goodbye,
