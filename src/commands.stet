@@ -75,23 +75,16 @@ pub fn Technician.answer(edit self, request: Request, catalog: Catalog) -> Text 
   }
 
   // A result is always taken if there's a session, and the test exists and has none standing.
-  claim if request is :result(name, _) {
-    succeeds
-      == ((old self).has_session()
-        and catalog.tests.has(name)
-        and not (old @worksheet).has_result(name))
-  }
+  claim if request is :result(name, _) { succeeds == (old self).may_add_result(name, catalog) }
 
   // `discard` is taken exactly if a result stands for that test, and never waits for the keeper.
   claim if request is :discard(name) {
-    succeeds == ((old self).has_session() and (old @worksheet).has_result(name))
-      and keeper.call never called
+    succeeds == (old self).may_discard(name) and keeper.call never called
   }
 
   // `tried` is taken exactly if another fault would remain, and never waits for the keeper.
   claim if request is :tried(fault) {
-    succeeds == ((old self).has_session() and (old @worksheet).may_try(fault, catalog))
-      and keeper.call never called
+    succeeds == (old self).may_add_tried(fault, catalog) and keeper.call never called
   }
 
   // A session lasts until it's confirmed or abandoned, and keeps the priors that it opened with.
@@ -210,12 +203,13 @@ fn Technician.open(
   lines
 }
 
+spec fn Technician.may_add_result(self, name: Str, catalog: Catalog) -> Bool {
+  @has_session() and catalog.tests.has(name) and not @worksheet.has_result(name)
+}
+
 fn Technician.add_result(edit self, name: Str, outcome: Outcome, catalog: Catalog) -> Text {
   proved require @is_up_to_date(catalog)
-  claim succeeds
-    == ((old self).has_session()
-      and catalog.tests.has(name)
-      and not (old @worksheet).has_result(name))
+  claim succeeds == (old self).may_add_result(name, catalog)
   claim if succeeds { @has_taken(:result(name, outcome), catalog) }
 
   edit job = @job else fail Refusal.no_session
@@ -225,9 +219,13 @@ fn Technician.add_result(edit self, name: Str, outcome: Outcome, catalog: Catalo
   job.advice(catalog)
 }
 
+spec fn Technician.may_discard(self, name: Str) -> Bool {
+  @has_session() and @worksheet.has_result(name)
+}
+
 fn Technician.discard(edit self, name: Str, catalog: Catalog) -> Text {
   proved require @is_up_to_date(catalog)
-  claim succeeds == ((old self).has_session() and (old @worksheet).has_result(name))
+  claim succeeds == (old self).may_discard(name)
   claim if succeeds { @has_taken(:discard(name), catalog) }
 
   edit job = @job else fail Refusal.no_session
@@ -238,9 +236,13 @@ fn Technician.discard(edit self, name: Str, catalog: Catalog) -> Text {
   job.advice(catalog)
 }
 
+spec fn Technician.may_add_tried(self, fault: Str, catalog: Catalog) -> Bool {
+  @has_session() and @worksheet.may_try(fault, catalog)
+}
+
 fn Technician.add_tried(edit self, fault: Str, catalog: Catalog) -> Text {
   proved require @is_up_to_date(catalog)
-  claim succeeds == ((old self).has_session() and (old @worksheet).may_try(fault, catalog))
+  claim succeeds == (old self).may_add_tried(fault, catalog)
   claim if succeeds { @has_taken(:tried(fault), catalog) }
 
   edit job = @job else fail Refusal.no_session
