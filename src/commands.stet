@@ -54,9 +54,14 @@ spec fn Technician.has_taken(self, request: Request, catalog: Catalog) -> Bool {
 
 pub fn Technician.has_session(self) -> Bool { @job is not none }
 
+// ## Answering a request
+
+// All that's promised of a request is under "Every request" and under its own heading. The terms
+// that these claims use are defined in the sections below, in the same order.
 pub fn Technician.answer(edit self, request: Request, catalog: Catalog) -> Text fails Refusal {
   proved require @is_up_to_date(catalog)
 
+  // ### Every request
   // **The session holds the budget, the symptoms, and every result that stands, and every repair
   // that was tried. It has been charged for every result that was accepted.**
   claim identical(
@@ -65,98 +70,66 @@ pub fn Technician.answer(edit self, request: Request, catalog: Catalog) -> Text 
   )
   claim @is_up_to_date(catalog)
 
-  // **The advice comes from that session.**
-  claim if succeeds and request is :open(_, _, _) {
-    @job is some(job) and result == "session {job.admission.session}\n{job.advice(catalog)}"
-  }
-
-  claim if succeeds and request is :result(_, _) | :discard(_) | :tried(_) {
-    @job is some(job) and result == job.advice(catalog)
-  }
-
-  // A result is always taken if there's a session, and the test exists and has none standing.
-  claim if request is :result(name, _) { succeeds == (old self).may_add_result(name, catalog) }
-
-  // `discard` is taken exactly if a result stands for that test, and never waits for the keeper.
-  claim if request is :discard(name) {
-    succeeds == (old self).may_discard(name) and keeper.call never called
-  }
-
-  // `tried` is taken exactly if another fault would remain, and never waits for the keeper.
-  claim if request is :tried(fault) {
-    succeeds == (old self).may_add_tried(fault, catalog) and keeper.call never called
-  }
-
   // A session lasts until it's confirmed or abandoned, and keeps the priors that it opened with.
+  // **Each result that's accepted costs its test's minutes, and nothing gives any back.**
   claim if old @job is some(earlier) {
+    charge = if succeeds and request is :result(name, _) { catalog.tests[name].minutes } else { 0 }
     if @job is some(job) {
-      job.admission.session == earlier.admission.session
-        and job.session.priors == earlier.session.priors
+      job.continues(earlier, charge)
     } else {
       request is :confirm(_) | :abandon(_)
     }
   }
 
-  // **Each result that's accepted costs its test's minutes, and nothing gives any back.**
-  claim if old @job is some(earlier) and @job is some(job) {
-    charge = if succeeds and request is :result(name, _) { catalog.tests[name].minutes } else { 0 }
-    job.session.minutes_left() == earlier.session.minutes_left() - charge
+  // **No session that's open is told that the server is full.**
+  claim if (old self).has_session() { never fails :full }
+
+  // ### open
+  // **A session only opens if there's room.** The reply has its id, which passes its check.
+  claim before keeper.admit(_) { room.has_space returned true }
+  claim if succeeds and request is :open(_, _, _) { @is_opening(result, catalog) }
+
+  // ### result, discard and tried
+  // Each is accepted exactly if it's allowed, and **the advice comes from the session.**
+  claim if request is :result(name, _) { succeeds == (old self).may_add_result(name, catalog) }
+  claim if request is :discard(name) { succeeds == (old self).may_discard(name) }
+  claim if request is :tried(fault) { succeeds == (old self).may_add_tried(fault, catalog) }
+  claim if succeeds and request is :result(_, _) | :discard(_) | :tried(_) {
+    @job is some(job) and result == job.advice(catalog)
   }
 
+  // None of them waits for the keeper.
+  claim if request is :result(_, _) | :discard(_) | :tried(_) { keeper.call never called }
+
+  // ### confirm
   // **Only `confirm` asks the keeper to count a repair,** once, for this technician's own session
   // and with the fault that was typed, which is one of the model's.
   spec own = (old @job)?.admission.session
+  claim keeper.confirm.calls.size <= 1
   claim before keeper.call(asked) {
     if asked is :confirm(session, fault) {
-      request == :confirm(fault) and own == session and (old @worksheet).may_have(fault, catalog)
+      request == :confirm(fault) and own == session and (old self).may_confirm(fault, catalog)
     }
   }
 
-  claim keeper.confirm.calls.size <= 1
-
   // Every such request is passed on, and its reply names the repair that the keeper counted.
-  claim if request is :confirm(fault)
-      and own is not none
-      and (old @worksheet).may_have(fault, catalog) {
+  claim if succeeds and request is :confirm(_) { not @has_session() and is_confirmation(result) }
+  claim if request is :confirm(fault) and (old self).may_confirm(fault, catalog) {
     keeper.confirm called
   }
 
-  claim if succeeds and request is :confirm(_) {
-    not @has_session()
-      and last keeper.confirm returned some(repair)
-      and result == "confirmed {repair.model} {repair.fault}\n"
-  }
+  // ### abandon
+  // The keeper closes the session that's named, or else the technician's own.
+  claim if succeeds and request is :abandon(named) { @has_abandoned(named else own, result) }
 
-  // `abandon` has the keeper close the session that it names, or else the technician's own.
-  claim if succeeds and request is :abandon(named) {
-    any keeper.abandon(session) returned repair {
-      session == (named else own)
-        and result == protocol.ending_line(repair)
-        and @job?.admission.session != session
-    }
-  }
-
-  // **An invalid id is refused, and changes nothing.**
-  claim if request is :abandon(some(id)) and session_id.kind(id) is :invalid {
-    fails :unknown_session and keeper.call never called and identical(self, old self)
-  }
-
-  // Only an id that passes its check is answered `abandoned`, and it's never refused as unknown.
+  // **An invalid id is refused, and changes nothing.** Only an id that passes its check is answered
+  // `abandoned`, and it's never refused as unknown.
   claim if request is :abandon(some(id)) {
-    if session_id.kind(id) is :checked {
-      keeper.abandon called and not fails :unknown_session
-    } else if succeeds {
-      last keeper.abandon returned some(_)
+    match session_id.kind(id) {
+      :invalid => fails :unknown_session and keeper.call never called and identical(self, old self)
+      :older => if succeeds { last keeper.abandon returned some(_) }
+      :checked => keeper.abandon called and not fails :unknown_session
     }
-  }
-
-  // **A session only opens if there's room, and none that's open is told that the server is full.**
-  claim before keeper.admit(_) { room.has_space returned true }
-  claim if (old self).has_session() { never fails :full }
-
-  // Every id that's issued passes its check.
-  claim if succeeds and request is :open(_, _, _) {
-    @job is some(job) and session_id.kind(job.admission.session) is :checked
   }
 
   lines = tasks.limit_waits(patience, () => match request {
@@ -182,6 +155,22 @@ pub fn Technician.answer(edit self, request: Request, catalog: Catalog) -> Text 
   lines
 }
 
+// Whether it's the same session as before, with the same priors and `charge` fewer minutes left.
+spec fn Job.continues(self, earlier: Job, charge: Int) -> Bool {
+  @admission.session == earlier.admission.session
+    and @session.priors == earlier.session.priors
+    and @session.minutes_left() == earlier.session.minutes_left() - charge
+}
+
+// ## open
+
+// Whether the reply is the session's id, which passes its check, and then its advice.
+spec fn Technician.is_opening(self, reply: Str, catalog: Catalog) -> Bool {
+  @job is some(job)
+    and session_id.kind(job.admission.session) is :checked
+    and reply == "session {job.admission.session}\n{job.advice(catalog)}"
+}
+
 fn Technician.open(
   edit self,
   model: Str,
@@ -202,6 +191,8 @@ fn Technician.open(
   @job = job
   lines
 }
+
+// ## result, discard and tried
 
 spec fn Technician.may_add_result(self, name: Str, catalog: Catalog) -> Bool {
   @has_session() and catalog.tests.has(name) and not @worksheet.has_result(name)
@@ -250,6 +241,17 @@ fn Technician.add_tried(edit self, fault: Str, catalog: Catalog) -> Text {
   job.advice(catalog)
 }
 
+// ## confirm
+
+spec fn Technician.may_confirm(self, fault: Str, catalog: Catalog) -> Bool {
+  @has_session() and @worksheet.may_have(fault, catalog)
+}
+
+// Whether the reply names the repair that the keeper counted.
+spec fn is_confirmation(reply: Str) -> Bool {
+  last keeper.confirm returned some(repair) and reply == "confirmed {repair.model} {repair.fault}\n"
+}
+
 fn Technician.confirm(edit self, fault: Str, catalog: Catalog) -> Text {
   job = @job else fail Refusal.no_session
   if not find_model(job.admission.model, catalog).faults.has(fault) { fail Refusal.unknown_fault }
@@ -257,6 +259,16 @@ fn Technician.confirm(edit self, fault: Str, catalog: Catalog) -> Text {
   @job = none
   if repair is none { fail Refusal.abandoned }
   protocol.ending_line(repair)
+}
+
+// ## abandon
+
+// Whether the keeper has closed that session, the reply is what it found, and the technician no
+// longer has that session.
+spec fn Technician.has_abandoned(self, id: Uuid?, reply: Str) -> Bool {
+  any keeper.abandon(session) returned repair {
+    session == id and reply == protocol.ending_line(repair) and @job?.admission.session != session
+  }
 }
 
 // A technician who was cut off names the old session, to learn for certain whether it counted. The
@@ -273,6 +285,8 @@ fn Technician.abandon(edit self, named: Uuid?) -> Text {
   if own == session { @job = none }
   protocol.ending_line(repair)
 }
+
+// ## priors
 
 fn show_priors(name: Str, catalog: Catalog) -> Text {
   model = find_model(name, catalog)
