@@ -36,14 +36,11 @@
 - A `confirm` line that arrived whole may count even if its connection drops before the reply.
 - If a session is confirmed again after `error in_doubt`, the first repair that was saved stands,
   and the reply names it.
-- If `abandon ID` ends a session whose own connection is still alive, that connection still gets
-  advice, but `confirm` gets `error abandoned`.
-- The catalog is read at startup. Counts are kept by name, so those of a model or fault that's taken
-  out are ignored, and come back with it.
-- A budget is 0 to 1,000,000 minutes, and a line is at most 16 KB. Blank lines are ignored.
-- A line that isn't a command, or is too long, closes the connection unless a session is open. Any
-  other request that's refused leaves it open.
-- If it's the repairs since startup that have filled the server, no connection is closed early.
-- A request that needs the saved counts waits 20 seconds in all for a stalled disk, and then gets an
-  error. `result`, `discard`, `tried`, `catalog` and `quit` never wait for the disk, and nor does a
-  mistyped id, unless it has the older form.
+- If `abandon ID` ends a session whose own connection is still alive, that connection goes on
+  getting advice, and only finds out when it confirms.
+- Counts are kept by name, so those of a model or fault that's taken out of the catalog are ignored,
+  and come back with it.
+- Blank lines are ignored.
+- A request's 20 seconds for a stalled disk cover all of its waits. `result`, `discard`, `tried`,
+  `catalog` and `quit` never wait for the disk. Nor does a mistyped id, unless it has the older
+  form.

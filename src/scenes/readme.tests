@@ -3,67 +3,42 @@ import server/scenarios
 import /src/main { example_catalog, with_server }
 import ./client { send }
 
-test "the example catalog leads to a worn alternator, as README.md shows" with scenarios {
-  with_server(example_catalog, () => {
-    expect send("ann", "open diesel-van 30 no-crank dim-lights")[1..5] == [
-      "left 30",
-      "next charging-voltage 5 0.476061",
-      "fault battery 0.7045",
-      "fault alternator 0.1761",
-    ]
-    expect send("ann", "result charging-voltage fail")[..4] == [
-      "left 25",
-      "next ground-drop 10 0.404779",
-      "fault alternator 0.7787",
-      "fault ground-strap 0.1208",
-    ]
-    expect send("ann", "confirm alternator") == ["confirmed diesel-van alternator", "ok"]
-  })
+const readme: [u8] = embed "../../README.md"
+
+// Each request of README.md's example, and the lines that it shows of the reply.
+fn example() -> List<(Text, List<Text>)> {
+  var exchanges = List<(Text, List<Text>)>(), is_in_reply = false
+  for line in readme.utf8_lossy().lines() {
+    if line.strip_prefix("    > ") is some(request) {
+      exchanges.push((request, []))
+      is_in_reply = true
+    } else if is_in_reply and line.strip_prefix("    ") is some(shown) {
+      exchanges[exchanges.size - 1].1.push(shown)
+    } else {
+      is_in_reply = false
+    }
+  }
+
+  exchanges
 }
 
-test "the example catalog leads to the spark plugs after a new coil, as README.md shows"
-    with scenarios {
-  with_server(example_catalog, () => {
-    expect send("ann", "open petrol-hatchback 60 rough-idle")[1..6] == [
-      "left 60",
-      "next spark-check 10 0.490309",
-      "fix ignition-coil 30 142.6",
-      "do test 3.4",
-      "fault spark-plugs 0.3099",
-    ]
-    expect send("ann", "result spark-check fail")[..5] == [
-      "left 50",
-      "next plug-inspection 20 0.608534",
-      "fix ignition-coil 30 48.8",
-      "do fix",
-      "fault ignition-coil 0.6773",
-    ]
-
-    reply = send("ann", "tried ignition-coil")
-    expect reply[..5] == [
-      "left 50",
-      "next plug-inspection 20 0.287694",
-      "fix spark-plugs 40 58.2",
-      "do fix",
-      "fault spark-plugs 0.9017",
-    ]
-    expect reply.last_items(2) == ["fault ignition-coil 0.0000", "ok"]
-    expect send("ann", "confirm spark-plugs") == ["confirmed petrol-hatchback spark-plugs", "ok"]
-  })
+fn without_ids(lines: [Text]) -> List<Text> {
+  lines.map(line => if line.starts_with("session ") { "session" } else { copy line })
 }
 
-test "the example catalog recovers from a bad spark check, as README.md shows" with scenarios {
+test "README.md's example runs as shown, from top to bottom on a new server" with scenarios {
+  expect example().size == 12
   with_server(example_catalog, () => {
-    _ = send("ann", "open petrol-hatchback 60 rough-idle\nresult spark-check fail")
-    expect send("ann", "discard spark-check")[..6] == [
-      "left 50",
-      "next plug-inspection 20 0.618442",
-      "fix ignition-coil 30 142.6",
-      "do test 1.6",
-      "fault spark-plugs 0.3099",
-      "fault ignition-coil 0.2744",
-    ]
-    expect send("ann", "result spark-check pass")[0] == "left 40"
+    for (request, lines) in example() {
+      shown = without_ids(lines)
+      reply = without_ids(send("ann", request))
+      if shown.find("…") is some(gap) {
+        expect reply[..gap] == shown[..gap]
+        expect reply.last_items(shown.size - gap - 1) == shown[gap + 1..]
+      } else {
+        expect reply == shown
+      }
+    }
   })
 }
 
